@@ -21,7 +21,13 @@ pub data Span { middle: Int, width: Int }
 
 pub fn Span.first(self) -> Int { @middle - (@width - 1) / 2 }
 pub fn Span.end(self) -> Int { @first() + @width }
-pub fn Span.has(self, at: Int) -> Bool { @first() <= at < @end() }
+
+pub fn Span.has(self, at: Int) -> Bool {
+  // It reaches half its width each way.
+  claim if @width > 0 { result == (-@width < 2 * (at - @middle) <= @width) }
+
+  @first() <= at < @end()
+}
 
 pub data Gap { start: Int, end: Int, width: Int }
 
