@@ -4,7 +4,7 @@ import ./tip { Tip, Turns, Width }
 // Lengths are in millimeters.
 pub const new_length = 170
 pub const stub_length = 50
-pub const sharpening_length = 10
+pub const sharpening_length = 15
 const snap_length = 5
 
 pub const breaking_strain = 100
@@ -14,7 +14,7 @@ type Strain = Int where 0 <= it < breaking_strain
 
 pub table Pressure | wear: tip.Wear {
   light            | 1
-  hard             | 2
+  hard             | 3
 }
 
 pub type Pencil {
@@ -57,7 +57,7 @@ pub fn Pencil.sharpen(edit self) -> Bool {
 // The strain that one cell of writing adds, or takes away.
 table strain_change(pressure: Pressure, width: Width) -> Int {
   :hard | 1 => 9
-  :hard | 2 => 4
+  :hard | 2 => 7
   _     | _ => -5
 }
 

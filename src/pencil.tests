@@ -15,7 +15,7 @@ test "a fresh point that's pressed hard snaps, and leaves a shorter pencil with 
 
 test "a point two cells wide lasts longer, and a blunter one never snaps" {
   var pencil = Pencil { tip: Tip { wear: [28, 0, 0, 0, 0, 0, 0, 0] }, strain: 40 }
-  expect write_cells(edit pencil, 100, :hard) == 15
+  expect write_cells(edit pencil, 100, :hard) == 9
 
   pencil = Pencil { tip: Tip { wear: [70, 0, 0, 0, 0, 0, 0, 0] }, strain: 99 }
   expect write_cells(edit pencil, 2000, :hard) is none
@@ -23,13 +23,13 @@ test "a point two cells wide lasts longer, and a blunter one never snaps" {
 
 test "easing off lets the strain go" {
   var pencil = Pencil.new()
-  expect write_cells(edit pencil, 10, :hard) is none and pencil.strain == 90
+  expect write_cells(edit pencil, 10, :hard) is none and pencil.strain == 88
   expect write_cells(edit pencil, 18, :light) is none and pencil.strain == 0
 }
 
-test "pressing hard wears the tip twice as fast" {
+test "pressing hard wears the tip three times as fast" {
   var light = Pencil.new(), hard = Pencil.new()
-  _ = write_cells(edit light, 10, :light)
+  _ = write_cells(edit light, 15, :light)
   _ = write_cells(edit hard, 5, :hard)
   expect light.tip == hard.tip
 }
@@ -39,11 +39,11 @@ test "a fresh tip isn't sharpened" {
   expect not pencil.sharpen() and pencil.length == 170
 }
 
-test "twelve sharpenings take a pencil down to the stub, which still writes" {
+test "eight sharpenings take a pencil down to the stub, which still writes" {
   var pencil = Pencil.new()
-  for left in reverse 0..12 {
+  for left in reverse 0..8 {
     _ = pencil.write(:light)
-    expect pencil.sharpen() and pencil.length == 50 + 10 * left
+    expect pencil.sharpen() and pencil.length == 50 + 15 * left
     expect pencil.sharpenings_left() == left
   }
 

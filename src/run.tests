@@ -28,7 +28,7 @@ test "the line broadens as it goes, and each fault adds a fifth of a second" {
   var run = straight_run(2)
   run.wait(10s)
   expect [5, 50, 100].map(column => run.marked_rows(column)) == [[14], [14, 15], [13, 14, 15]]
-  expect run.sheet.faults == 30 and run.score() == 16s
+  expect run.sheet.faults == 32 and run.score() == 16400ms
 }
 
 test "rolling to a fresh edge saves those faults" {
@@ -64,7 +64,7 @@ test "a snap stops the pencil, and sharpening it then adds to the wait" {
   for move in [Move.sharpen, :sharpen, :up] { run.act(move) }
   run.wait(2500ms)
   expect run.column == 16 and run.row == 14 and run.stop is none
-  expect run.sharpenings == 1 and run.pencil.length == 155
+  expect run.sharpenings == 1 and run.pencil.length == 150
 }
 
 test "steering stops at the sheet's edge, even with the broadest line" {

@@ -41,7 +41,7 @@ table width_of(flat: Int) -> Width {
 // it, and all wear blunts the whole point a little, so rolling can't put off sharpening for ever.
 pub fn Tip.width_after(self, turns: Turns) -> Width {
   beside = @wear_after(turns - 1) + @wear_after(turns + 1)
-  width_of(@wear_after(turns) + beside / 4 + @wear.sum() / 12)
+  width_of(@wear_after(turns) + beside / 4 + @wear.sum() / 9)
 }
 
 pub fn Tip.width(self) -> Width { @width_after(0) }

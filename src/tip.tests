@@ -13,7 +13,7 @@ test "a broken tip is as broad as can be at every roll" {
 }
 
 test "writing broadens the line a cell at a time" {
-  expect [0, 27, 28, 70, 130, 213, 324].map(amount => worn(amount).width()) == [1, 1, 2, 3, 4, 5, 6]
+  expect [0, 26, 27, 68, 126, 207, 315].map(amount => worn(amount).width()) == [1, 1, 2, 3, 4, 5, 6]
 }
 
 test "a flat is broad in one direction, and a quarter turn presents a fresh edge" {
