@@ -1,0 +1,94 @@
+// A cup: four pencils race each course in turn, and keep their length and wear between races.
+import arrays
+import ./lane { Course, Lane }
+import ./pencil { Pencil }
+import ./rival { Rival }
+import ./run { Move, Run }
+
+pub type Driver = player | computer(Rival)
+
+pub fn Driver.title(self) -> Str {
+  match self {
+    :player => "You"
+    :computer(rival) => rival.title
+  }
+}
+
+// `earlier` is the sum of its scores in the races before this run.
+pub data Entry { driver: Driver, run: Run, earlier: Duration = 0s }
+
+pub fn Entry.total(self) -> Duration { @earlier + @run.score() }
+
+// The player's entry is the first.
+pub type Cup {
+  pub readonly seed: Int,
+  pub readonly course: Course,
+  pub readonly entries: [Entry; 4],
+}
+  // No pencil gets longer, in a race or between races.
+  claim every method {
+    every at in 0..4 {
+      @entries[at].driver == (old @entries)[at].driver
+        and @entries[at].run.pencil.length <= (old @entries)[at].run.pencil.length
+    }
+  }
+
+pub fn Cup.new(seed: Int) -> Cup {
+  course = Course.all[0]
+  run = Run.new(Pencil.new(), Lane.new(course, seed))
+  drivers: [Driver; 4] = [:player, :computer(:dash), :computer(:penny), :computer(:prim)]
+  Cup { seed, course, entries: arrays.map(drivers, driver => Entry { driver, run }) }
+}
+
+pub fn Cup.player(self) -> read Run { @entries[0].run }
+
+pub fn Cup.is_race_over(self) -> Bool { @entries.all(entry => entry.run.is_finished()) }
+
+pub fn Cup.next_course(self) -> Course? { Course.all.get(Int(@course) + 1) }
+
+pub fn Cup.act(edit self, move: Move) { @entries[0].run.act(move) }
+
+// Once the player has finished, the rivals finish at once, so that nobody has to wait for them.
+pub fn Cup.tick(edit self) {
+  for edit entry in @entries { entry.tick() }
+  if not @player().is_finished() { return }
+  for edit entry in @entries { entry.finish() }
+}
+
+fn Entry.tick(edit self) {
+  if @driver is :computer(rival) and rival.choose(@run) is some(move) { @run.act(move) }
+  @run.tick()
+}
+
+fn Entry.finish(edit self) {
+  while not @run.is_finished() { @tick() }
+}
+
+pub fn Cup.start_next_race(edit self) {
+  require @is_race_over()
+
+  // Each pencil starts just as it finished.
+  claim every at in 0..4 { @entries[at].run.pencil == (old @entries)[at].run.pencil }
+
+  @course = @next_course() else panic("the cup is over")
+  lane = Lane.new(@course, @seed)
+  for edit entry in @entries {
+    entry.earlier = entry.total()
+    entry.run = Run.new(entry.run.pencil, lane)
+  }
+}
+
+// The pencils by height, tallest first. Those of one height go by their scores in this race.
+pub fn Cup.line_up(self) -> List<Entry> {
+  claim is_permutation(result, @entries)
+  claim every at in 1..result.size {
+    result[at - 1].run.pencil.length >= result[at].run.pencil.length
+  }
+
+  @entries.sorted_by(entry => (-entry.run.pencil.length, entry.run.score().ms()))
+}
+
+// The pencils by total time, the leader first. A tie goes to the taller one.
+pub fn Cup.standings(self) -> List<Entry> {
+  @entries.sorted_by(entry => (entry.total().ms(), -entry.run.pencil.length))
+}
