@@ -1,0 +1,66 @@
+// Pictures of square pixels, two to a terminal cell.
+import extra/tui { Color, Frame, Style }
+
+// Where two paints share a cell, the later one in this table is drawn as the half block. That and
+// `fill`, the glyph for a whole cell, keep a picture readable on a terminal with no colors.
+pub table Paint | color: Color   | fill: Str {
+  clear         | :usual         | " "
+  paper         | :numbered(231) | " "
+  verge         | :numbered(153) | "░"
+  gap_verge     | :numbered(110) | "░"
+  guide         | :numbered(252) | "·"
+  warning       | :numbered(217) | "·"
+  wood          | :numbered(180) | "▒"
+  metal         | :numbered(248) | "▒"
+  eraser        | :numbered(211) | "▓"
+  yellow        | :numbered(220) | "▓"
+  dark_yellow   | :numbered(172) | "█"
+  orange        | :numbered(209) | "▓"
+  dark_orange   | :numbered(166) | "█"
+  green         | :numbered(77)  | "▓"
+  dark_green    | :numbered(28)  | "█"
+  violet        | :numbered(141) | "▓"
+  dark_violet   | :numbered(97)  | "█"
+  light_lead    | :numbered(243) | "█"
+  dark_lead     | :numbered(235) | "█"
+  fault         | :numbered(196) | "X"
+}
+
+// Draws a picture of `columns` by `rows` cells. `paint_at` is given a pixel's x and y.
+pub fn draw(
+  edit frame: Frame,
+  corner: (Int, Int),
+  columns: Int,
+  rows: Int,
+  paint_at: fn(Int, Int) -> Paint,
+) {
+  (left, top) = corner
+  for row in 0..rows {
+    for x in 0..columns {
+      (glyph, style) = cell_for(paint_at(x, 2 * row), paint_at(x, 2 * row + 1))
+      frame.put(left + x, top + row, glyph, style)
+    }
+  }
+}
+
+fn cell_for(upper: Paint, lower: Paint) -> (Str, Style) {
+  if upper == lower {
+    (upper.fill, Style { color: upper.color, background: upper.color })
+  } else if Int(upper) > Int(lower) {
+    ("▀", Style { color: upper.color, background: lower.color })
+  } else {
+    ("▄", Style { color: lower.color, background: upper.color })
+  }
+}
+
+test "each pixel keeps its color, and a clear one is never the glyph" (upper: Paint, lower: Paint) {
+  (glyph, style) = cell_for(upper, lower)
+  shown = if glyph == "▄" {
+    (style.background, style.color)
+  } else {
+    (style.color, style.background)
+  }
+
+  expect shown == (upper.color, lower.color)
+  expect glyph == " " or style.color != :usual
+}
