@@ -36,7 +36,7 @@ pub type Cup {
 pub fn Cup.new(seed: Int) -> Cup {
   course = Course.all[0]
   run = Run.new(Pencil.new(), Lane.new(course, seed))
-  drivers: [Driver; 4] = [:player, :computer(:dash), :computer(:penny), :computer(:prim)]
+  drivers: [Driver; 4] = [:player, :computer(:dash), :computer(:miser), :computer(:prim)]
   Cup { seed, course, entries: arrays.map(drivers, driver => Entry { driver, run }) }
 }
 

@@ -16,7 +16,7 @@ test "the player's keys move only the player's pencil" {
 
 test "the rivals race by the player's rules, even those that finish later" {
   var cup = Cup.new(1)
-  (rival, at) = each((Rival.dash, 1), (Rival.penny, 2), (Rival.prim, 3))
+  (rival, at) = each((Rival.dash, 1), (Rival.miser, 2), (Rival.prim, 3))
   cup.race(rival)
   expect cup.player() == cup.entries[at].run
 
@@ -28,7 +28,7 @@ test "the rivals race by the player's rules, even those that finish later" {
 test "a cup has five races, whose scores add up" {
   var cup = Cup.new(1), scores = List<Int>()
   loop {
-    cup.race(:penny)
+    cup.race(:miser)
     scores.push(cup.player().score().ms())
     if cup.next_course() is none { break }
     cup.start_next_race()
@@ -43,13 +43,13 @@ test "a pencil that's never steered or sharpened is the tallest, and last in the
   cup.race(none)
   cup.start_next_race()
   cup.race(none)
-  expect titles(cup.line_up()) == ["You", "Penny", "Prim", "Dash"]
-  expect titles(cup.standings()) == ["Dash", "Penny", "Prim", "You"]
+  expect titles(cup.line_up()) == ["You", "Miser", "Prim", "Dash"]
+  expect titles(cup.standings()) == ["Dash", "Miser", "Prim", "You"]
 }
 
 test "a tie on time goes to the taller pencil" {
   var cup = Cup.new(1)
   cup.act(:up)
   cup.act(:sharpen)
-  expect titles(cup.standings()) == ["Dash", "Penny", "Prim", "You"]
+  expect titles(cup.standings()) == ["Dash", "Miser", "Prim", "You"]
 }

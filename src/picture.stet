@@ -8,6 +8,7 @@ pub table Paint | color: Color   | fill: Str {
   paper         | :numbered(231) | " "
   verge         | :numbered(153) | "░"
   gap_verge     | :numbered(110) | "░"
+  flat          | :numbered(251) | "·"
   guide         | :numbered(252) | "·"
   warning       | :numbered(217) | "·"
   wood          | :numbered(180) | "▒"
@@ -15,8 +16,8 @@ pub table Paint | color: Color   | fill: Str {
   eraser        | :numbered(211) | "▓"
   yellow        | :numbered(220) | "▓"
   dark_yellow   | :numbered(172) | "█"
-  orange        | :numbered(209) | "▓"
-  dark_orange   | :numbered(166) | "█"
+  blue          | :numbered(39)  | "▓"
+  dark_blue     | :numbered(26)  | "█"
   green         | :numbered(77)  | "▓"
   dark_green    | :numbered(28)  | "█"
   violet        | :numbered(141) | "▓"

@@ -12,7 +12,7 @@ pub table Rival | title: Str | reaction: Duration | presses_from: Int? | nerve: 
     | overhang: Int {
   dash  | "Dash"  | 220ms | 1    | 60 | 0
   prim  | "Prim"  | 140ms | none | 0  | 0
-  penny | "Penny" | 200ms | 3    | 0  | 1
+  miser | "Miser" | 200ms | 3    | 0  | 1
 }
 
 // How many columns before a gap a rival starts to get ready for it.

@@ -27,12 +27,12 @@ test "with quick enough hands, one pencil can race every lane without a fault" (
   expect runs.map(run => run.sheet.faults) == [0, 0, 0, 0, 0]
 }
 
-test "Dash is quickest and ends as a stub, Penny takes faults instead, and Prim is slow and neat" {
+test "Dash is quickest and ends as a stub, Miser takes faults instead, and Prim is slow and neat" {
   seed = each(1, 2, 3)
   dash = race_all(seed, run => Rival.dash.choose(run))
-  penny = race_all(seed, run => Rival.penny.choose(run))
+  miser = race_all(seed, run => Rival.miser.choose(run))
   prim = race_all(seed, run => Rival.prim.choose(run))
-  expect total_ms(dash) < total_ms(penny) < total_ms(prim)
-  expect dash[4].pencil.is_stub() and penny[4].pencil.length > 100
-  expect penny.sum(run => run.sheet.faults) > 50 and prim.sum(run => run.sheet.faults) < 5
+  expect total_ms(dash) < total_ms(miser) < total_ms(prim)
+  expect dash[4].pencil.is_stub() and miser[4].pencil.length > 100
+  expect miser.sum(run => run.sheet.faults) > 50 and prim.sum(run => run.sheet.faults) < 5
 }

@@ -6,8 +6,8 @@ import ./picture { Paint }
 // A barrel's bright and shaded sides.
 pub table barrel(driver: Driver) -> (Paint, Paint) {
   :player           => (:yellow, :dark_yellow)
-  :computer(:dash)  => (:orange, :dark_orange)
-  :computer(:penny) => (:violet, :dark_violet)
+  :computer(:dash)  => (:blue, :dark_blue)
+  :computer(:miser) => (:violet, :dark_violet)
   :computer(:prim)  => (:green, :dark_green)
 }
 

@@ -2,6 +2,7 @@
 import extra/term_ui as ui
 import extra/tui { Frame, Key, Style }
 import ./app { App }
+import ./dashboard
 import ./run { Move }
 import ./track
 
@@ -60,7 +61,9 @@ fn is_pressed(key: Key) -> Bool {
 
 fn stage(app: App) -> Frame {
   var frame = Frame.new((stage_columns, stage_rows))
+  dashboard.draw_header(edit frame, app.cup)
   track.draw(edit frame, track_top, app.cup)
+  dashboard.draw_gauges(edit frame, track_top + track.rows, app.cup.player())
   if banner(app) is some(text) {
     frame.put((stage_columns - text.char_count()) / 2 - 1, track_top, " {text} ", Style {
       bold: true,

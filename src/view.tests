@@ -76,3 +76,24 @@ test "a terminal that's too small pauses the race" {
   game.session.resize((120, 40))
   expect game.screen().contains("Paused") and game.app.cup.player().time == 0s
 }
+
+test "the gauges show a flat forming, and a roll to a fresh edge" {
+  var game = Game.new()
+  expect game.screen().contains("←  1  1  1  1  1  1  1  1  →")
+  expect game.screen().contains("170 mm, 8 sharpenings")
+
+  game.press("\r")
+  game.wait(7s)
+  expect game.screen().contains("←  1  1  1  3  1  1  1  1  →")
+  expect game.screen().contains("5 wide, in 18") and game.screen().contains("3 wide, fits")
+
+  game.press(right)
+  expect game.screen().contains("←  1  1  3  1  1  1  1  1  →")
+  expect game.screen().contains("1 wide, fits") and game.screen().contains("can snap")
+}
+
+test "the header counts the faults that show on the paper" {
+  var game = Game.new()
+  game.press("\r" + up.repeat(8))
+  expect game.screen().contains("2 faults +0.4s")
+}

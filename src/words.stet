@@ -1,0 +1,20 @@
+// Wording that several screens share.
+import ./cup { Cup }
+import ./lane { Course }
+
+// To a hundredth of a second, as in 1:05.20.
+pub fn clock(time: Duration) -> Text {
+  hundredths = time.ms() / 10
+  "{hundredths / 6000}:{(hundredths / 100 % 60).zero_pad(2)}.{(hundredths % 100).zero_pad(2)}"
+}
+
+test clock {
+  0s      => "0:00.00"
+  59980ms => "0:59.98"
+  65020ms => "1:05.02"
+  100m    => "100:00.00"
+}
+
+pub fn race_title(cup: Cup) -> Text {
+  "Race {Int(cup.course) + 1} of {Course.all.size}: {cup.course.title}"
+}
