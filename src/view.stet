@@ -2,8 +2,10 @@
 import extra/term_ui as ui
 import extra/tui { Frame, Key, Style }
 import ./app { App }
+import ./cup { Cup }
 import ./dashboard
-import ./run { Move }
+import ./line_up
+import ./run { Move, Run }
 import ./track
 
 // The game is drawn at this size, in the middle of the terminal.
@@ -61,33 +63,39 @@ fn is_pressed(key: Key) -> Bool {
 
 fn stage(app: App) -> Frame {
   var frame = Frame.new((stage_columns, stage_rows))
-  dashboard.draw_header(edit frame, app.cup)
-  track.draw(edit frame, track_top, app.cup)
-  dashboard.draw_gauges(edit frame, track_top + track.rows, app.cup.player())
-  if banner(app) is some(text) {
-    frame.put((stage_columns - text.char_count()) / 2 - 1, track_top, " {text} ", Style {
-      bold: true,
-      reverse: true,
-    })
+  match app.phase {
+    :ready => draw_race(edit frame, app.cup, "Press Enter to start")
+    :racing => draw_race(edit frame, app.cup, stop_notice(app.cup.player()))
+    :paused => draw_race(edit frame, app.cup, "Paused. Press Enter to go on")
+    :line_up => line_up.draw(edit frame, app.cup)
   }
 
-  keys = "↑↓ steer   ←→ roll   Space press hard or ease off   S sharpen   P pause   Q quit"
-  frame.put(0, stage_rows - 1, keys, Style { dim: true })
+  frame.put(0, stage_rows - 1, key_help(app), Style { dim: true })
   frame
 }
 
-fn banner(app: App) -> Str? {
+fn draw_race(edit frame: Frame, cup: Cup, banner: Str?) {
+  dashboard.draw_header(edit frame, cup)
+  track.draw(edit frame, track_top, cup)
+  dashboard.draw_gauges(edit frame, track_top + track.rows, cup.player())
+  if banner is some(text) {
+    left = (stage_columns - text.char_count()) / 2 - 1
+    frame.put(left, track_top, " {text} ", Style { bold: true, reverse: true })
+  }
+}
+
+fn stop_notice(run: Run) -> Str? {
+  match try run.stop?.delay {
+    :sharpening => "Sharpening…"
+    :snapped => if run.pencil.is_stub() { "SNAP!" } else { "SNAP! Press S to sharpen" }
+  }
+}
+
+fn key_help(app: App) -> Text {
   match app.phase {
-    :ready => "Press Enter to start"
-    :paused => "Paused. Press Enter to go on"
-    :line_up => "Finished. Press Enter for the next race"
-    :racing => match try app.cup.player().stop?.delay {
-      :sharpening => "Sharpening…"
-      :snapped => if app.cup.player().pencil.is_stub() {
-        "SNAP!"
-      } else {
-        "SNAP! Press S to sharpen"
-      }
-    }
+    :ready | :racing | :paused =>
+      "↑↓ steer   ←→ roll   Space press hard or ease off   S sharpen   P pause   Q quit"
+    :line_up if app.cup.next_course() is some(next) => "Enter go on to {next.title}   Q quit"
+    :line_up => "Enter start a new cup with new pencils   Q quit   (This was seed {app.cup.seed}.)"
   }
 }

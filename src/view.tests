@@ -1,3 +1,7 @@
+import ./drawing
+import ./rival { Rival }
+import ./words
+
 // The view on a screen with no terminal.
 type Game { app: App, session: ui.Session }
 
@@ -96,4 +100,53 @@ test "the header counts the faults that show on the paper" {
   var game = Game.new()
   game.press("\r" + up.repeat(8))
   expect game.screen().contains("2 faults +0.4s")
+}
+
+// Races as this rival would, without drawing each frame.
+fn Game.race_as(edit self, rival: Rival) {
+  @press("\r")
+  while @app.phase is :racing {
+    if rival.choose(@app.cup.player()) is some(move) { @app.act(move) }
+    @app.tick()
+  }
+}
+
+test "after each race the pencils line up by height, beside their own times and drawings" {
+  var game = Game.new()
+  for race in 1..=5 {
+    game.race_as(:miser)
+    screen = game.screen()
+    lines = screen.lines()
+    expect lines[0].starts_with("Race {race} of 5")
+
+    names = lines[20].words().list()
+    heights = lines[21].words().list().first_items(4).map(word => word.to_int() else 0)
+    expect heights.reversed().is_sorted()
+    for entry in game.app.cup.entries {
+      place = names.find(entry.driver.title()) else panic("a pencil is missing")
+      expect heights[place] == entry.run.pencil.length
+
+      figures = lines[2 + 5 * place]
+      expect figures.contains(entry.driver.title()) and figures.contains("{heights[place]} mm")
+      expect figures.contains("{words.clock(entry.run.time)} + {entry.run.sheet.faults} fault")
+      expect figures.contains("= {words.clock(entry.run.score())}")
+
+      var own = Frame.new((54, 4))
+      drawing.draw(edit own, (0, 0), 54, 4, entry.run.sheet)
+      for row, dots in own.text().lines() {
+        expect lines[3 + 5 * place + row].trim_end().ends_with(dots.trim_end())
+      }
+    }
+
+    news = match race {
+      1 => "You lead"
+      5 => "Dash wins"
+      else => "Dash leads"
+    }
+
+    expect lines[0].ends_with("{news} the cup")
+    game.press("\r")
+  }
+
+  expect game.screen().contains("Race 1 of 5") and game.screen().contains("170 mm")
 }
