@@ -2,9 +2,9 @@
 import ./cup { Cup }
 import ./run { Move }
 
-pub type Phase = ready | racing | paused | line_up
+pub type Phase = title | ready | racing | paused | line_up
 
-pub type App { pub readonly cup: Cup, pub readonly phase: Phase = :ready }
+pub type App { pub readonly cup: Cup, pub readonly phase: Phase = :title }
 
 pub fn App.new(seed: Int) -> App { App { cup: Cup.new(seed) } }
 
@@ -27,6 +27,7 @@ pub fn App.pause(edit self) {
 // What Enter does.
 pub fn App.go_on(edit self) {
   match @phase {
+    :title => @phase = :ready
     :ready | :paused => @phase = :racing
     :racing => {}
     :line_up => {

@@ -6,6 +6,7 @@ import ./cup { Cup }
 import ./dashboard
 import ./line_up
 import ./run { Move, Run }
+import ./title
 import ./track
 
 // The game is drawn at this size, in the middle of the terminal.
@@ -64,6 +65,7 @@ fn is_pressed(key: Key) -> Bool {
 fn stage(app: App) -> Frame {
   var frame = Frame.new((stage_columns, stage_rows))
   match app.phase {
+    :title => title.draw(edit frame)
     :ready => draw_race(edit frame, app.cup, "Press Enter to start")
     :racing => draw_race(edit frame, app.cup, stop_notice(app.cup.player()))
     :paused => draw_race(edit frame, app.cup, "Paused. Press Enter to go on")
@@ -93,9 +95,10 @@ fn stop_notice(run: Run) -> Str? {
 
 fn key_help(app: App) -> Text {
   match app.phase {
+    :title => "Press Enter to go to the start line, or Q to quit."
     :ready | :racing | :paused =>
       "↑↓ steer   ←→ roll   Space press hard or ease off   S sharpen   P pause   Q quit"
-    :line_up if app.cup.next_course() is some(next) => "Enter go on to {next.title}   Q quit"
-    :line_up => "Enter start a new cup with new pencils   Q quit   (This was seed {app.cup.seed}.)"
+    :line_up if app.cup.next_course() is some(next) => "Press Enter for {next.title}, or Q to quit."
+    :line_up => "Press Enter for a new cup, or Q to quit. This was seed {app.cup.seed}."
   }
 }

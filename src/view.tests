@@ -5,7 +5,14 @@ import ./words
 // The view on a screen with no terminal.
 type Game { app: App, session: ui.Session }
 
-fn Game.new() -> Game { Game { app: App.new(1), session: ui.Session.new((80, 24)) } }
+fn Game.at_title() -> Game { Game { app: App.new(1), session: ui.Session.new((80, 24)) } }
+
+// At the first start line.
+fn Game.new() -> Game {
+  var game = Game.at_title()
+  game.press("\r")
+  game
+}
 
 fn Game.screen(edit self) -> Text {
   @session.render((edit provider) => with ui.View = edit provider { show(edit @app) }).text()
@@ -27,6 +34,12 @@ const up = "\x1b[A"
 const down = "\x1b[B"
 const right = "\x1b[C"
 const left = "\x1b[D"
+
+test "the title explains the keys, which do nothing yet" {
+  var game = Game.at_title()
+  game.press("{up}{left} sp")
+  expect game.screen().contains("roll to a fresh edge") and game.app == App.new(1)
+}
 
 test "the race waits for Enter, and then the line appears behind the pencil" {
   var game = Game.new()
