@@ -65,7 +65,7 @@ fn Entry.finish(edit self) {
 }
 
 pub fn Cup.start_next_race(edit self) {
-  require @is_race_over()
+  require @is_race_over() and @next_course() is not none
 
   // Each pencil starts just as it finished.
   claim every at in 0..4 { @entries[at].run.pencil == (old @entries)[at].run.pencil }

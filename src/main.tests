@@ -36,3 +36,23 @@ test "it says so if there's no terminal" {
   Terminal.attached = false
   expect main() == 1 and Log.lines.any(line => line.contains("can't use the terminal"))
 }
+
+test "a seed that isn't a number is refused" {
+  Env.arguments = ["--seed", "soon"]
+  expect main() == 2
+}
+
+fn start_line_drawn_for(seed: Str) -> Text {
+  Env.arguments = ["--seed", seed]
+  Stdout.out.clear()
+  Stdin.after(1s, "\r")
+  Stdin.after(2s, "q")
+  _ = main()
+  Stdout.out.utf8_lossy()
+}
+
+test "the seed chooses the lanes" {
+  run_as_written()
+  first = start_line_drawn_for("1")
+  expect start_line_drawn_for("1") == first and start_line_drawn_for("2") != first
+}

@@ -163,3 +163,62 @@ test "after each race the pencils line up by height, beside their own times and 
 
   expect game.screen().contains("Race 1 of 5") and game.screen().contains("170 mm")
 }
+
+test "sharpening at the start line is allowed, and its time is served in the race" {
+  var game = Game.new()
+  game.race_as(:miser)
+  game.press("\r{up}s\r")
+  game.wait(1600ms)
+  started = game.app.cup.player()
+  expect started.pencil.length == 155 and started.row == 14 and started.column == 5
+}
+
+test "a new cup follows even the last seed" {
+  var game = Game { ..Game.at_title(), app: App.new(each(Int.min_value(), Int.max_value())) }
+  for _ in 0..5 {
+    game.press("\r")
+    game.race_as(:dash)
+  }
+
+  expect game.screen().contains("This was seed {game.app.cup.seed}.")
+  game.press("\r")
+  expect game.screen().contains("Race 1 of 5")
+}
+
+const all_keys: List<Text> = [up, down, left, right, " ", "s", "p", "\r", "x"]
+
+// Each step is a key, how often it repeats, and the ticks that follow.
+test "whatever is pressed, the screen draws and the pencil never grows" (
+  steps: List<(u8, u8, u8)>,
+) {
+  set_time_limit(120s)
+  var game = Game.new()
+  game.press("\r")
+
+  // These are too few to finish the cup, after which the pencils are new.
+  for (key, repeats, ticks) in steps.first_items(20) {
+    before = game.app.cup.player().pencil.length
+    game.session.send_keys(all_keys[key % all_keys.size].repeat(1 + repeats % 15))
+    expect game.screen().contains("Race ")
+    for _ in 0..ticks { game.app.tick() }
+    expect game.screen().contains("{game.app.cup.player().pencil.length} mm")
+    expect game.app.cup.player().pencil.length <= before
+  }
+}
+
+test "a stub says what it is, and races on" {
+  var game = Game.new()
+  game.press("\r")
+  for _ in 0..8 {
+    game.press("{up}s")
+    for _ in 0..75 { game.app.tick() }
+  }
+
+  game.press(" ")
+  game.wait(800ms)
+  expect game.screen().contains("50 mm, a stub") and game.screen().contains("SNAP!")
+  expect not game.screen().contains("Press S")
+
+  game.race_as(:dash)
+  expect game.screen().lines()[17].contains("You     50 mm")
+}
