@@ -12,3 +12,18 @@
 4. My point only snaps when I press hard on it while it's fine.
 5. After each race every pencil is in the line-up, tallest first, beside its own time and drawing.
 6. Every lane can be raced without a fault, and every race ends.
+
+## Other rules
+- A line is 1 to 6 cells wide. If its width is even, the extra row is below the tip.
+- A flat that's rolled a quarter turn lies along the lane, so it broadens sideways strokes instead.
+- A flat spreads a little into the faces next to it, and all wear blunts every face a little.
+- Steering is writing too, so it marks, wears and strains the tip. The tip can't leave the sheet.
+- A snap comes when the strain meter fills, never by chance. Strain drains while the pencil writes lightly or on a broad face.
+- A snap costs 1 second and 5 mm, and leaves every face 6 wide until the pencil is sharpened.
+- No cut takes a pencil below 50 mm, so the last one may be smaller.
+- During a snap or a sharpening the pencil can roll but not steer, and its pressure goes back to light.
+- Length, wear, roll and strain carry over from race to race. A new cup has new pencils, and the next seed's lanes.
+- At the start line a player can roll, set the pressure and sharpen. A sharpening's time is served when the race starts.
+- When the player finishes, the rivals' races are played out at once.
+- Pencils of one height line up by their time in that race, with faults added. A tie for the cup goes to the taller pencil, and then to the player.
+- A terminal that becomes too small pauses the race.
