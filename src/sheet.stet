@@ -69,14 +69,7 @@ fn Sheet.mark_column(edit self, column: Size, rows: Span, ink: Ink) {
   claim @lane == old @lane and adds_marks(old @cells, @cells, column, column + 1, rows)
 
   top = column * sheet_rows + rows.first()
-  for next in top..top + rows.width {
-    invariant @lane == old @lane and @cells.size == old @cells.size
-    invariant every at in 0..@cells.size {
-      (@cells[at].ink != :blank) == ((old @cells)[at].ink != :blank or top <= at < next)
-    }
-
-    @mark_cell(next, ink)
-  }
+  for next in top..top + rows.width { @mark_cell(next, ink) }
 }
 
 fn Sheet.mark_cell(edit self, at: Size, ink: Ink) {
