@@ -1,5 +1,4 @@
 // A cup: four pencils race each course in turn, and keep their length and wear between races.
-import arrays
 import ./lane { Course, Lane }
 import ./pencil { Pencil }
 import ./rival { Rival }
@@ -36,8 +35,13 @@ pub type Cup {
 pub fn Cup.new(seed: Int) -> Cup {
   course = Course.all[0]
   run = Run.new(Pencil.new(), Lane.new(course, seed))
-  drivers: [Driver; 4] = [:player, :computer(:dash), :computer(:miser), :computer(:prim)]
-  Cup { seed, course, entries: arrays.map(drivers, driver => Entry { driver, run }) }
+  entries = [
+    Entry { driver: :player, run },
+    Entry { driver: :computer(:dash), run },
+    Entry { driver: :computer(:miser), run },
+    Entry { driver: :computer(:prim), run },
+  ]
+  Cup { seed, course, entries }
 }
 
 pub fn Cup.player(self) -> read Run { @entries[0].run }
