@@ -22,9 +22,11 @@ pub data Span { middle: Int, width: Int }
 pub fn Span.first(self) -> Int { @middle - (@width - 1) / 2 }
 pub fn Span.end(self) -> Int { @first() + @width }
 
+// What claims mean by a span: it reaches half its width each way.
+pub spec fn covers(middle: Int, width: Int, at: Int) -> Bool { -width < 2 * (at - middle) <= width }
+
 pub fn Span.has(self, at: Int) -> Bool {
-  // It reaches half its width each way.
-  claim if @width > 0 { result == (-@width < 2 * (at - @middle) <= @width) }
+  claim result == covers(@middle, @width, at)
 
   @first() <= at < @end()
 }

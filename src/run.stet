@@ -1,7 +1,7 @@
 // One pencil's run down one lane. The player and the rivals all race through `act` and `tick`.
-import ./lane { Lane, Span, sheet_rows, start_column, start_row }
+import ./lane { Lane, Span, covers, sheet_rows, start_column, start_row }
 import ./pencil { Pencil, Pressure }
-import ./sheet { Sheet, adds_marks }
+import ./sheet { Sheet }
 import ./tip { max_width }
 
 pub const tick_time = 20ms
@@ -46,9 +46,11 @@ pub type Run {
   claim every pub method { @sheet.lane == old @sheet.lane }
 
 spec fn is_stroke(before: Sheet, after: Sheet, worn: tip.Tip, column: Int, row: Int) -> Bool {
-  columns = Span { middle: column, width: worn.nib().length }
-  rows = Span { middle: row, width: worn.width() }
-  adds_marks(before.cells, after.cells, columns.first(), columns.end(), rows)
+  after.cells.size == before.cells.size and every at in 0..after.cells.size {
+    is_under_tip = covers(column, worn.spec_length(), at / sheet_rows)
+      and covers(row, worn.spec_width(), at % sheet_rows)
+    (after.cells[at].ink != :blank) == (before.cells[at].ink != :blank or is_under_tip)
+  }
 }
 
 pub fn Run.new(pencil: Pencil, take lane: Lane) -> Run {
@@ -65,7 +67,11 @@ pub fn Run.penalty(self) -> Duration { fault_time * @sheet.faults }
 pub fn Run.score(self) -> Duration { @time + @penalty() }
 
 // The rows that the line covers now.
-pub fn Run.line(self) -> Span { Span { middle: @row, width: @pencil.tip.width() } }
+pub fn Run.line(self) -> Span {
+  claim result.middle == @row and result.width == @pencil.tip.spec_width()
+
+  Span { middle: @row, width: @pencil.tip.width() }
+}
 
 table time_per_cell(pressure: Pressure) -> Duration {
   :light => 100ms

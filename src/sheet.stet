@@ -1,5 +1,5 @@
 // One pencil's sheet of paper, with the lane printed on it, the marks made so far and their faults.
-import ./lane { Lane, Row, Span, sheet_rows }
+import ./lane { Lane, Row, Span, covers, sheet_rows }
 
 // From faintest to darkest.
 pub type Ink = blank | light | dark
@@ -17,7 +17,8 @@ pub type Sheet {
   claim @cells.size == @lane.spans.size * sheet_rows
   // A cell is outside if the lane's span in its column leaves it out.
   claim every at in 0..@cells.size {
-    @cells[at].is_outside == not @lane.spans[at / sheet_rows].has(at % sheet_rows)
+    span = @lane.spans[at / sheet_rows]
+    @cells[at].is_outside == not covers(span.middle, span.width, at % sheet_rows)
   }
   // Every marked cell outside the lane is one fault, however often it was marked.
   claim @faults == @cells.count(cell => cell.is_outside and cell.ink != :blank)
@@ -54,11 +55,11 @@ pub fn Sheet.mark(edit self, columns: Span, rows: Span, ink: Ink) {
 }
 
 // The marked cells of `after` are those of `before`, and these rows of the columns `first..end`.
-pub spec fn adds_marks(before: [Cell], after: [Cell], first: Int, end: Int, rows: Span) -> Bool {
+spec fn adds_marks(before: [Cell], after: [Cell], first: Int, end: Int, rows: Span) -> Bool {
   after.size == before.size and every at in 0..after.size {
     (after[at].ink != :blank)
       == (before[at].ink != :blank
-        or (first <= at / sheet_rows < end and rows.has(at % sheet_rows)))
+        or (first <= at / sheet_rows < end and covers(rows.middle, rows.width, at % sheet_rows)))
   }
 }
 

@@ -17,10 +17,34 @@ pub data Nib { width: Width, length: Width }
 
 pub data Tip { wear: [Wear; face_count] = [0; face_count], roll: Face = 0 }
 
+// The width that a face draws when it's on the paper. Claims use this and `Tip.spec_length`, which
+// share nothing with the code, so that a slip in `width_after` or `nib` can't change both.
+pub spec fn face_width(wear: [Wear; face_count], face: Int) -> Int {
+  beside = wear[(face + 1) % 8] + wear[(face + 7) % 8]
+  flat = wear[face % 8] + beside / 4 + wear.sum() / 9
+  if flat < 30 { return 1 }
+  if flat < 75 { return 2 }
+  if flat < 140 { return 3 }
+  if flat < 230 { return 4 }
+  if flat < 350 { 5 } else { 6 }
+}
+
+// Across the lane, a mark is as wide as the face that's on the paper.
+pub spec fn Tip.spec_width(self) -> Int { face_width(@wear, @roll) }
+
+// Along the lane, it's as long as the broader of the faces that are a quarter turn away.
+pub spec fn Tip.spec_length(self) -> Int {
+  max(face_width(@wear, @roll + 2), face_width(@wear, @roll + 6))
+}
+
 // What a snap leaves.
 pub fn Tip.broken() -> Tip { Tip { wear: [max_wear; face_count] } }
 
-pub fn Tip.is_fresh(self) -> Bool { @wear.all(amount => amount == 0) }
+pub fn Tip.is_fresh(self) -> Bool {
+  claim result == every face in 0..8 { @wear[face] == 0 }
+
+  @wear.all(amount => amount == 0)
+}
 
 // The face that would be on the paper after this many eighths of a turn.
 fn Tip.face_after(self, turns: Int) -> Face { (@roll + turns).floor_mod(face_count) }
@@ -40,20 +64,28 @@ table width_of(flat: Int) -> Width {
 // The width of the line after this many eighths of a turn. A flat spreads into the faces next to
 // it, and all wear blunts the whole point a little, so rolling can't put off sharpening for ever.
 pub fn Tip.width_after(self, turns: Turns) -> Width {
+  claim result == face_width(@wear, @roll + turns + 8)
+
   beside = @wear_after(turns - 1) + @wear_after(turns + 1)
   width_of(@wear_after(turns) + beside / 4 + @wear.sum() / 9)
 }
 
-pub fn Tip.width(self) -> Width { @width_after(0) }
+pub fn Tip.width(self) -> Width {
+  claim result == @spec_width()
+
+  @width_after(0)
+}
 
 // A flat that's rolled a quarter turn lies along the lane, where it broadens only sideways strokes.
 pub fn Tip.nib(self) -> Nib {
+  claim result.width == @spec_width() and result.length == @spec_length()
+
   Nib { width: @width(), length: max(@width_after(-2), @width_after(2)) }
 }
 
 pub fn Tip.turn(edit self, turns: Turns) {
   // Rolling changes no wear, and gives the width that was forecast.
-  claim @wear == old @wear
+  claim @wear == old @wear and @roll == (old @roll + turns + 8) % 8
   claim @width() == (old self).width_after(turns)
 
   @roll = @face_after(turns)
@@ -61,9 +93,17 @@ pub fn Tip.turn(edit self, turns: Turns) {
 
 pub fn Tip.wear_down(edit self, amount: Wear) {
   // Only the face on the paper wears, and writing never makes the line finer.
-  claim @roll == old @roll
+  claim @roll == old @roll and @wear[@roll] == min((old @wear)[@roll] + amount, max_wear)
   claim every face in 0..face_count { face == @roll or @wear[face] == (old @wear)[face] }
   claim @width() >= (old self).width()
 
   @wear[@roll] = min(@wear[@roll] + amount, max_wear)
+}
+
+// Rolling is never a trap: of two faces, the one with no more wear on it or beside it is no
+// broader.
+pub proof fn a_fresher_edge_is_no_broader(worn: Tip, turns: Turns) {
+  require every side in -1..=1 { worn.wear_after(turns + side) <= worn.wear_after(side) }
+
+  claim worn.width_after(turns) <= worn.width()
 }
