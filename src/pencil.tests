@@ -34,6 +34,12 @@ test "pressing hard wears the tip three times as fast" {
   expect light.tip == hard.tip
 }
 
+test "a sharpened point has none of the old one's strain, and lasts as long as a new one" {
+  var pencil = Pencil.new()
+  expect write_cells(edit pencil, 11, :hard) is none and pencil.sharpen()
+  expect pencil.strain == 0 and write_cells(edit pencil, 100, :hard) == 12
+}
+
 test "a fresh tip isn't sharpened" {
   var pencil = Pencil.new()
   expect not pencil.sharpen() and pencil.length == 170

@@ -91,10 +91,16 @@ pub fn Tip.turn(edit self, turns: Turns) {
   @roll = @face_after(turns)
 }
 
+pub spec fn is_worn_by(before: Tip, after: Tip, amount: Int) -> Bool {
+  after.roll == before.roll and every face in 0..8 {
+    added = if face == before.roll { amount } else { 0 }
+    after.wear[face] == min(before.wear[face] + added, max_wear)
+  }
+}
+
 pub fn Tip.wear_down(edit self, amount: Wear) {
   // Only the face on the paper wears, and writing never makes the line finer.
-  claim @roll == old @roll and @wear[@roll] == min((old @wear)[@roll] + amount, max_wear)
-  claim every face in 0..face_count { face == @roll or @wear[face] == (old @wear)[face] }
+  claim is_worn_by(old self, self, amount)
   claim @width() >= (old self).width()
 
   @wear[@roll] = min(@wear[@roll] + amount, max_wear)
