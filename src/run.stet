@@ -2,7 +2,7 @@
 import ./lane { Lane, Span, covers, sheet_rows, start_column, start_row }
 import ./pencil { Pencil, Pressure }
 import ./sheet { Sheet }
-import ./tip { max_width }
+import ./tip { is_worn_by, max_width }
 
 pub const tick_time = 20ms
 pub const fault_time = 200ms
@@ -33,6 +33,7 @@ pub type Run {
   pub readonly snaps: Size = 0,
   time_on_cell: Duration = 0s,
 }
+  claim top_row <= @row <= bottom_row and @column >= start_column
   // A pencil never gets longer.
   claim every pub method { @pencil.length <= old @pencil.length }
   // Each step marks just the cells under the tip, as it was worn and rolled. Nothing else marks.
@@ -44,6 +45,28 @@ pub type Run {
     }
   }
   claim every pub method { @sheet.lane == old @sheet.lane }
+  // Each step wears the tip as hard as it was pressed, steering too. Only a step can snap it.
+  claim every pub method {
+    if @column == old @column and @row == old @row {
+      @snaps == old @snaps
+    } else if @snaps == old @snaps {
+      is_worn_by(old @pencil.tip, @pencil.tip, if old @pressure is :hard { 3 } else { 1 })
+        and @pencil.length == old @pencil.length
+    } else {
+      old @pressure is :hard
+        and (old @pencil.tip).spec_width() <= 2
+        and @stop == Stop { delay: :snapped, left: 1s }
+        and @pressure is :light
+    }
+  }
+  // A pencil stands still during a snap or a sharpening.
+  claim every pub method {
+    if old @stop is not none { @column == old @column and @row == old @row }
+  }
+  // Nothing changes after the finish.
+  claim every pub method {
+    if (old self).is_finished() { self == old self }
+  }
 
 spec fn is_stroke(before: Sheet, after: Sheet, worn: tip.Tip, column: Int, row: Int) -> Bool {
   after.cells.size == before.cells.size and every at in 0..after.cells.size {
@@ -54,7 +77,8 @@ spec fn is_stroke(before: Sheet, after: Sheet, worn: tip.Tip, column: Int, row: 
 }
 
 pub fn Run.new(pencil: Pencil, take lane: Lane) -> Run {
-  claim result.pencil == pencil
+  claim result.pencil == pencil and result.sheet.lane == lane
+  claim result.time == 0s and result.sheet.faults == 0
 
   Run { pencil, sheet: Sheet.new(lane) }
 }
@@ -64,7 +88,13 @@ pub fn Run.is_finished(self) -> Bool { @column >= @sheet.lane.finish_column() }
 pub fn Run.penalty(self) -> Duration { fault_time * @sheet.faults }
 
 // The time that counts for the cup.
-pub fn Run.score(self) -> Duration { @time + @penalty() }
+pub fn Run.score(self) -> Duration {
+  claim result == @spec_score()
+
+  @time + @penalty()
+}
+
+pub spec fn Run.spec_score(self) -> Duration { @time + 200ms * @sheet.faults }
 
 // The rows that the line covers now.
 pub fn Run.line(self) -> Span {
@@ -79,6 +109,37 @@ table time_per_cell(pressure: Pressure) -> Duration {
 }
 
 pub fn Run.act(edit self, move: Move) {
+  // No key moves a pencil along the lane, or moves the clock.
+  claim @column == old @column and @time == old @time
+
+  // A pencil that's moving steers by one row, as far as the edges of the sheet allow.
+  spec is_racing = not (old self).is_finished()
+  spec can_steer = is_racing and old @stop is none
+  claim @row == match move {
+    :up if can_steer => max(old @row - 1, 2)
+    :down if can_steer => min(old @row + 1, 26)
+    else => old @row
+  }
+
+  // It can roll even when it's standing still.
+  claim if is_racing and move is :roll_back | :roll_forward {
+    @pencil.tip.roll == (old @pencil.tip.roll + if move is :roll_back { 7 } else { 1 }) % 8
+  }
+
+  // Only writing and sharpening change a pencil's shape, and every sharpening is waited for.
+  spec can_sharpen = is_racing and old @pencil.length > 50 and not (old @pencil.tip).is_fresh()
+  claim if move is :sharpen and can_sharpen {
+    @pencil.length < old @pencil.length
+      and @pencil.tip.is_fresh()
+      and @pressure is :light
+      and @stop == Stop { delay: :sharpening, left: ((old @stop)?.left else 0s) + 1500ms }
+  } else if @row == old @row {
+    @pencil.length == old @pencil.length
+      and @pencil.tip.wear == old @pencil.tip.wear
+      and @pencil.strain == old @pencil.strain
+      and @stop == old @stop
+  }
+
   if @is_finished() { return }
   match move {
     :up => if @stop is none and @row > top_row { @step_to(@column, @row - 1) }
@@ -95,6 +156,13 @@ pub fn Run.act(edit self, move: Move) {
 
 // Lets `tick_time` pass.
 pub fn Run.tick(edit self) {
+  // The clock runs until the finish, even while the pencil stands still.
+  claim if not (old self).is_finished() { @time == old @time + 20ms }
+
+  // Time only carries a pencil straight on, and doesn't change one that hasn't written.
+  claim @row == old @row
+  claim @column == old @column + 1 or (@column == old @column and @pencil == old @pencil)
+
   if @is_finished() { return }
   @time += tick_time
   if @stop is some(stop) {
@@ -110,6 +178,9 @@ pub fn Run.tick(edit self) {
 }
 
 fn Run.step_to(edit self, column: Int, row: Int) {
+  proved require top_row <= row <= bottom_row
+    and start_column <= column <= @sheet.lane.finish_column()
+
   (@column, @row) = (column, row)
   nib = @pencil.tip.nib()
   ink: sheet.Ink = if @pressure is :hard { :dark } else { :light }

@@ -67,6 +67,28 @@ test "a snap stops the pencil, and sharpening it then adds to the wait" {
   expect run.sharpenings == 1 and run.pencil.length == 150
 }
 
+test "during a snap or a sharpening, a pencil can roll but not steer either way" {
+  var run = straight_run(9)
+  run.act(:change_pressure)
+  run.wait(720ms)
+  if each(false, true) { run.act(:sharpen) }
+
+  stopped = run
+  run.act(each(:up, :down))
+  expect run == stopped
+
+  run.act(:roll_forward)
+  expect run.pencil.tip.roll == 1
+}
+
+test "hard writing is dark, and light writing isn't" {
+  var run = straight_run(9)
+  run.act(:up)
+  run.act(:change_pressure)
+  run.act(:up)
+  expect run.sheet.cell(4, 13).ink == :light and run.sheet.cell(4, 12).ink == :dark
+}
+
 test "steering stops at the sheet's edge, even with the broadest line" {
   var run = straight_run(9)
   for _ in 0..400 {

@@ -43,6 +43,10 @@ pub fn Sheet.mark(edit self, columns: Span, rows: Span, ink: Ink) {
   require 0 <= columns.first() and columns.end() <= @columns()
   require 0 <= rows.first() and rows.end() <= sheet_rows
 
+  // Callers prove that too, so no race ends in a panic at the edge of the sheet.
+  proved require 0 <= columns.first() and columns.end() <= @columns()
+  proved require 0 <= rows.first() and rows.end() <= sheet_rows
+
   // Just those cells become marked, and nothing is ever rubbed out.
   claim @lane == old @lane
   claim adds_marks(old @cells, @cells, columns.first(), columns.end(), rows)
