@@ -50,22 +50,56 @@ pub fn Cup.is_race_over(self) -> Bool { @entries.all(entry => entry.run.is_finis
 
 pub fn Cup.next_course(self) -> Course? { Course.all.get(Int(@course) + 1) }
 
-pub fn Cup.act(edit self, move: Move) { @entries[0].run.act(move) }
+pub fn Cup.act(edit self, move: Move) {
+  // The player's keys reach no rival, and can't put off the finish.
+  claim every at in 1..4 { @entries[at] == (old @entries)[at] }
+  claim @entries[0].run.most_ticks_left() <= (old @entries)[0].run.most_ticks_left()
+
+  @entries[0].run.act(move)
+}
 
 // Once the player has finished, the rivals finish at once, so that nobody has to wait for them.
 pub fn Cup.tick(edit self) {
+  // Each tick brings the player nearer the finish, and no rival can keep the game waiting there.
+  claim terminates
+  claim (old @entries)[0].run.is_finished()
+    or @entries[0].run.most_ticks_left() < (old @entries)[0].run.most_ticks_left()
+  claim @is_race_over() == @entries[0].run.is_finished()
+
   for edit entry in @entries { entry.tick() }
   if not @player().is_finished() { return }
-  for edit entry in @entries { entry.finish() }
+  for done, edit entry in @entries {
+    invariant every at in 0..4 { @entries[at].follows((old @entries)[at]) }
+    invariant every at in 0..done { @entries[at].run.is_finished() }
+
+    entry.finish()
+  }
+}
+
+// The same entry in the same race, with a pencil that's no longer.
+spec fn Entry.follows(self, before: Entry) -> Bool {
+  @driver == before.driver
+    and @earlier == before.earlier
+    and @run.sheet.lane == before.run.sheet.lane
+    and @run.pencil.length <= before.run.pencil.length
 }
 
 fn Entry.tick(edit self) {
+  claim @follows(old self)
+  claim (old @run).is_finished() or @run.most_ticks_left() < (old @run).most_ticks_left()
+
   if @driver is :computer(rival) and rival.choose(@run) is some(move) { @run.act(move) }
   @run.tick()
 }
 
 fn Entry.finish(edit self) {
-  while not @run.is_finished() { @tick() }
+  claim @follows(old self) and @run.is_finished()
+
+  while not @run.is_finished() {
+    decreases @run.most_ticks_left()
+
+    @tick()
+  }
 }
 
 pub fn Cup.start_next_race(edit self) {

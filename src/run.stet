@@ -34,6 +34,9 @@ pub type Run {
   time_on_cell: Duration = 0s,
 }
   claim top_row <= @row <= bottom_row and @column >= start_column
+  claim 0s <= @time_on_cell < 100ms and if @stop is some(stop) { stop.left > 0s }
+  // Every race ends: no key adds to the ticks that it can still take, and each tick uses one up.
+  claim every pub method { @most_ticks_left() <= (old self).most_ticks_left() }
   // A pencil never gets longer.
   claim every pub method { @pencil.length <= old @pencil.length }
   // Each step marks just the cells under the tip, as it was worn and rolled. Nothing else marks.
@@ -76,9 +79,28 @@ spec fn is_stroke(before: Sheet, after: Sheet, worn: tip.Tip, column: Int, row: 
   }
 }
 
+// The most ticks that the rest of the race can take, whatever is pressed. That's 5 for each cell,
+// 75 for each sharpening that the pencil has the length for, and 50 for each point that could snap.
+pub spec fn Run.most_ticks_left(self) -> Int {
+  opaque
+
+  claim result >= 0 and (result == 0) == @is_finished()
+
+  cells = @sheet.lane.spans.size - 5 - @column
+  if cells <= 0 { return 0 }
+  waiting = if @stop is some(stop) { stop.left.micros().ceil_div(20_000) } else { 0 }
+  sharpenings = (@pencil.length - 50).ceil_div(15)
+  is_broken = every face in 0..8 { @pencil.tip.wear[face] == tip.max_wear }
+  points = sharpenings + if is_broken { 0 } else { 1 }
+  5 * cells - @time_on_cell.micros() / 20_000 + waiting + 75 * sharpenings + 50 * points
+}
+
 pub fn Run.new(pencil: Pencil, take lane: Lane) -> Run {
   claim result.pencil == pencil and result.sheet.lane == lane
   claim result.time == 0s and result.sheet.faults == 0
+
+  // At 50 ticks a second, that's a tenth of a second for each column, and 21 seconds of stops.
+  claim result.most_ticks_left() <= 5 * lane.spans.size + 1050
 
   Run { pencil, sheet: Sheet.new(lane) }
 }
@@ -157,7 +179,9 @@ pub fn Run.act(edit self, move: Move) {
 // Lets `tick_time` pass.
 pub fn Run.tick(edit self) {
   // The clock runs until the finish, even while the pencil stands still.
-  claim if not (old self).is_finished() { @time == old @time + 20ms }
+  claim if not (old self).is_finished() {
+    @time == old @time + 20ms and @most_ticks_left() < (old self).most_ticks_left()
+  }
 
   // Time only carries a pencil straight on, and doesn't change one that hasn't written.
   claim @row == old @row
