@@ -16,7 +16,13 @@ pub fn Driver.title(self) -> Str {
 // `earlier` is the sum of its scores in the races before this run.
 pub data Entry { driver: Driver, run: Run, earlier: Duration = 0s }
 
-pub fn Entry.total(self) -> Duration { @earlier + @run.score() }
+pub fn Entry.total(self) -> Duration {
+  claim result == @spec_total()
+
+  @earlier + @run.score()
+}
+
+spec fn Entry.spec_total(self) -> Duration { @earlier + @run.spec_score() }
 
 // The player's entry is the first.
 pub type Cup {
@@ -105,8 +111,9 @@ fn Entry.finish(edit self) {
 pub fn Cup.start_next_race(edit self) {
   require @is_race_over() and @next_course() is not none
 
-  // Each pencil starts just as it finished.
+  // Each pencil starts just as it finished, and its total so far is neither lost nor added to.
   claim every at in 0..4 { @entries[at].run.pencil == (old @entries)[at].run.pencil }
+  claim every at in 0..4 { @entries[at].spec_total() == (old @entries)[at].spec_total() }
 
   @course = @next_course() else panic("the cup is over")
   lane = Lane.new(@course, @seed)
@@ -123,10 +130,24 @@ pub fn Cup.line_up(self) -> List<Entry> {
     result[at - 1].run.pencil.length >= result[at].run.pencil.length
   }
 
+  claim every at in 1..result.size {
+    (left, right) = (result[at - 1].run, result[at].run)
+    if left.pencil.length == right.pencil.length {
+      left.spec_score().ms() <= right.spec_score().ms()
+    }
+  }
+
   @entries.sorted_by(entry => (-entry.run.pencil.length, entry.run.score().ms()))
 }
 
 // The pencils by total time, the leader first. A tie goes to the taller one.
 pub fn Cup.standings(self) -> List<Entry> {
+  claim is_permutation(result, @entries)
+  claim every at in 1..result.size {
+    (ahead, behind) = (result[at - 1], result[at])
+    lead = behind.spec_total().ms() - ahead.spec_total().ms()
+    lead > 0 or (lead == 0 and ahead.run.pencil.length >= behind.run.pencil.length)
+  }
+
   @entries.sorted_by(entry => (entry.total().ms(), -entry.run.pencil.length))
 }

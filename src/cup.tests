@@ -53,3 +53,21 @@ test "a tie on time goes to the taller pencil" {
   cup.act(:sharpen)
   expect titles(cup.standings()) == ["Dash", "Miser", "Prim", "You"]
 }
+
+test "a tie on time and height goes to the player" {
+  var cup = Cup.new(1)
+  expect titles(cup.standings())[0] == "You"
+
+  cup.race(:miser)
+  expect titles(cup.standings()).first_items(2) == ["You", "Miser"]
+}
+
+test "of two pencils of one height, a quicker one lines up behind if its faults cost more" {
+  var cup = Cup.new(1)
+  while cup.player().pencil.is_fine() { cup.tick() }
+  cup.act(:change_pressure)
+  cup.race(none)
+  (player, prim) = (cup.entries[0].run, cup.entries[3].run)
+  expect player.pencil.length == prim.pencil.length and player.time < prim.time
+  expect titles(cup.line_up()) == ["Miser", "Prim", "You", "Dash"]
+}
