@@ -5,6 +5,16 @@ import ./run { Move }
 pub type Phase = title | ready | racing | paused | line_up
 
 pub type App { pub readonly cup: Cup, pub readonly phase: Phase = :title }
+  // No line-up shows a run that isn't finished.
+  claim if @phase is :line_up { @cup.is_race_over() }
+  // No pencil gets longer, unless the player has left the last line-up for a new cup.
+  claim every method {
+    ((old self).is_cup_over() and @phase is :ready) or every at in 0..4 {
+      @cup.entries[at].run.pencil.length <= (old @cup).entries[at].run.pencil.length
+    }
+  }
+
+spec fn App.is_cup_over(self) -> Bool { @phase is :line_up and @cup.course is :fine_print }
 
 pub fn App.new(seed: Int) -> App { App { cup: Cup.new(seed) } }
 
@@ -15,6 +25,16 @@ pub fn App.act(edit self, move: Move) {
 }
 
 pub fn App.tick(edit self) {
+  // A race goes on until the player finishes, and then the line-up comes.
+  claim if old @phase is not :racing {
+    self == old self
+  } else if @cup.entries[0].run.is_finished() {
+    @phase is :line_up
+  } else {
+    @phase is :racing
+      and @cup.entries[0].run.most_ticks_left() < (old @cup).entries[0].run.most_ticks_left()
+  }
+
   if @phase is not :racing { return }
   @cup.tick()
   if @cup.is_race_over() { @phase = :line_up }
@@ -26,6 +46,8 @@ pub fn App.pause(edit self) {
 
 // What Enter does.
 pub fn App.go_on(edit self) {
+  claim @cup.seed == if (old self).is_cup_over() { old @cup.seed +% 1 } else { old @cup.seed }
+
   match @phase {
     :title => @phase = :ready
     :ready | :paused => @phase = :racing

@@ -37,8 +37,20 @@ pub type Cup {
         and @entries[at].run.pencil.length <= (old @entries)[at].run.pencil.length
     }
   }
+  // Nothing but the start of a race changes a lane, or the total from the races before.
+  claim every method except [start_next_race] {
+    @course == old @course and every at in 0..4 { @entries[at].follows((old @entries)[at]) }
+  }
+  claim every method { @seed == old @seed }
 
 pub fn Cup.new(seed: Int) -> Cup {
+  claim result.seed == seed and result.course == :doodle
+  claim every entry in result.entries {
+    entry.run.pencil == Pencil.new()
+      and entry.spec_total() == 0s
+      and entry.run.sheet.lane == Lane.new(:doodle, seed)
+  }
+
   course = Course.all[0]
   run = Run.new(Pencil.new(), Lane.new(course, seed))
   entries = [
@@ -68,7 +80,7 @@ pub fn Cup.act(edit self, move: Move) {
 pub fn Cup.tick(edit self) {
   // Each tick brings the player nearer the finish, and no rival can keep the game waiting there.
   claim terminates
-  claim (old @entries)[0].run.is_finished()
+  claim @entries[0].run.is_finished()
     or @entries[0].run.most_ticks_left() < (old @entries)[0].run.most_ticks_left()
   claim @is_race_over() == @entries[0].run.is_finished()
 
@@ -114,6 +126,10 @@ pub fn Cup.start_next_race(edit self) {
   // Each pencil starts just as it finished, and its total so far is neither lost nor added to.
   claim every at in 0..4 { @entries[at].run.pencil == (old @entries)[at].run.pencil }
   claim every at in 0..4 { @entries[at].spec_total() == (old @entries)[at].spec_total() }
+
+  // They all race the lane that the cup's seed gives for the next course.
+  claim Int(@course) == Int(old @course) + 1
+  claim every entry in @entries { entry.run.sheet.lane == Lane.new(@course, @seed) }
 
   @course = @next_course() else panic("the cup is over")
   lane = Lane.new(@course, @seed)

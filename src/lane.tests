@@ -29,8 +29,9 @@ test "the gaps narrow along a lane, and from race to race" {
 }
 
 test "a seed always gives the same lane, and another gives another" {
-  expect Lane.new(:doodle, 7) == Lane.new(:doodle, 7)
-  expect Lane.new(:doodle, 7) != Lane.new(:doodle, 8)
+  course = each(Course.all)
+  expect Lane.new(course, 7) == Lane.new(course, 7)
+  expect Lane.new(course, 7) != Lane.new(course, 8)
 }
 
 test "the next gap changes once a gap is passed" {
