@@ -37,6 +37,12 @@ pub fn Sheet.columns(self) -> Size { @lane.spans.size }
 
 pub fn Sheet.cell(self, column: Size, row: Row) -> Cell { @cells[column * sheet_rows + row] }
 
+pub spec fn Sheet.has_fault_at(self, column: Int, row: Row) -> Bool {
+  if not 0 <= column < @lane.spans.size { return false }
+  span = @lane.spans[column]
+  @cells[column * sheet_rows + row].ink != :blank and not covers(span.middle, span.width, row)
+}
+
 // Marks each cell that's in one of these columns and one of these rows.
 pub fn Sheet.mark(edit self, columns: Span, rows: Span, ink: Ink) {
   require ink != :blank

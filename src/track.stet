@@ -33,6 +33,9 @@ fn pencil_paint(run: Run, column: Int, row: Int) -> Paint? {
 }
 
 fn paper_paint(cup: Cup, column: Int, row: Row) -> Paint {
+  // What's painted as a fault is just what counts as one.
+  claim (result is :fault) == cup.entries[0].run.sheet.has_fault_at(column, row)
+
   run = cup.player()
   if not 0 <= column < run.sheet.columns() { return :verge }
 

@@ -1,5 +1,7 @@
 import ./drawing
+import ./picture { Paint }
 import ./rival { Rival }
+import ./screenshot { Screenshot }
 import ./words
 
 // The view on a screen with no terminal.
@@ -14,9 +16,11 @@ fn Game.new() -> Game {
   game
 }
 
-fn Game.screen(edit self) -> Text {
-  @session.render((edit provider) => with ui.View = edit provider { show(edit @app) }).text()
+fn Game.frame(edit self) -> Frame {
+  @session.render((edit provider) => with ui.View = edit provider { show(edit @app) })
 }
+
+fn Game.screen(edit self) -> Text { @frame().text() }
 
 fn Game.press(edit self, keys: Str) {
   @session.send_keys(keys)
@@ -113,6 +117,9 @@ test "the header counts the faults that show on the paper" {
   var game = Game.new()
   game.press("\r" + up.repeat(8))
   expect game.screen().contains("2 faults +0.4s")
+
+  // The paper starts four pixels down, and the lane at its row 8.
+  expect Screenshot(game.frame()).find([Paint.fault.color]) == [(22, 4 + 6), (22, 4 + 7)]
 }
 
 // Races as this rival would, without drawing each frame.

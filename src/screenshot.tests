@@ -1,0 +1,41 @@
+// Reads a frame back as a player sees it, colors and all, for the tests of what's drawn.
+import extra/tui { Color, Frame, Style }
+
+pub type Screenshot { columns: Size, cells: List<List<(Char, Style)>> }
+
+pub fn Screenshot.new(frame: Frame) -> Screenshot {
+  var cells = List<List<(Char, Style)>>()
+  for runs in frame.runs() {
+    var row = runs.flat_map(run => run.text.char_list().map(char => (char, run.style)))
+    row.grow_to(frame.columns, (' ', Style {}))
+    cells.push(row)
+  }
+
+  Screenshot { columns: frame.columns, cells }
+}
+
+pub fn Screenshot.style(self, column: Int, row: Int) -> Style { @cells[row][column].1 }
+
+// Without the spaces at either end.
+pub fn Screenshot.text(self, column: Int, row: Int, length: Int) -> Text {
+  @cells[row][column..column + length].map(cell => "{cell.0}").join("").trim()
+}
+
+// There are two pixels to a cell, one above the other.
+pub fn Screenshot.pixel(self, x: Int, y: Int) -> Color {
+  (glyph, style) = @cells[y / 2][x]
+  inked_half = if y % 2 == 0 { '▀' } else { '▄' }
+  if glyph == inked_half { style.color } else { style.background }
+}
+
+// The x and y of each pixel that has one of these colors, row by row.
+pub fn Screenshot.find(self, colors: [Color]) -> List<(Int, Int)> {
+  var found = List<(Int, Int)>()
+  for y in 0..2 * @cells.size {
+    for x in 0..@columns {
+      if colors.has(@pixel(x, y)) { found.push((x, y)) }
+    }
+  }
+
+  found
+}
