@@ -102,16 +102,17 @@ test "steering stops at the sheet's edge, even with the broadest line" {
 
 // A move, and the ticks that follow it.
 type Step = (Move, u8)
+type Steps = List<Step> where it.size <= 60
 
 test "any run ends, with the faults of a plain model" (
   course: lane.Course,
   seed: Int,
-  steps: List<Step>,
+  steps: Steps,
 ) {
   lane = Lane.new(course, seed)
   var run = Run.new(Pencil.new(), lane), marked = Set<(Int, Int)>()
   var inputs = List<Move?>()
-  for (move, ticks) in steps.first_items(60) {
+  for (move, ticks) in steps {
     inputs.push(move)
     inputs.grow_by(ticks % 32, none)
   }
