@@ -60,6 +60,7 @@ test "each bar has the width that rolling to it gives, and is green just if that
   for _ in 0..70 { _ = held.write(:light) }
 
   shot = gauges(held, gap)
+  expect shot.text(26, 5, 1) == "▲"
   for turns in -3..=4 {
     var rolled = copy held
     for _ in 0..turns.abs() { rolled.roll(Turns(turns.sign())) }

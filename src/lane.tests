@@ -28,6 +28,13 @@ test "the gaps narrow along a lane, and from race to race" {
   expect widths == ["5443", "44333", "43322", "333222", "333222"]
 }
 
+test "the open stretches narrow too, and each is wider than its gap" (course: Course, seed: Int) {
+  lane = Lane.new(course, seed)
+  open_widths = lane.gaps.map(gap => lane.spans[gap.start - funnel_length - 1].width)
+  expect open_widths.reversed().is_sorted() and open_widths[0] > open_widths[lane.gaps.size - 1]
+  for at, gap in lane.gaps { expect open_widths[at] > gap.width }
+}
+
 test "a seed always gives the same lane, and another gives another" {
   course = each(Course.all)
   expect Lane.new(course, 7) == Lane.new(course, 7)

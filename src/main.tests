@@ -19,6 +19,19 @@ test "q quits, and the terminal is put back" {
   expect Stdout.out.contains("Press Enter")
 }
 
+test "q quits from the title, a race, a pause and the line-up" {
+  run_as_written()
+  (keys, wait, shown) = each(
+    ("", 1s, "Steer."),
+    ("\r\r", 1s, "0:00."),
+    ("\r\rp", 1s, "Paused"),
+    ("\r\r", 45s, "Margin"),
+  )
+  Stdin.after(1s, keys)
+  Stdin.after(1s + wait, "Q")
+  expect main() == 0 and Stdout.out.contains(shown)
+}
+
 test "Ctrl-C isn't a success" {
   run_as_written()
   Stdin.after(1s, "\x03")
@@ -42,8 +55,8 @@ test "a seed that isn't a number is refused" {
   expect main() == 2
 }
 
-fn start_line_drawn_for(seed: Str) -> Text {
-  Env.arguments = ["--seed", seed]
+fn start_line_drawn_for(seed: Str?) -> Text {
+  Env.arguments = if seed is some(number) { ["--seed", number] } else { [] }
   Stdout.out.clear()
   Stdin.after(1s, "\r")
   Stdin.after(2s, "q")
@@ -55,4 +68,9 @@ test "the seed chooses the lanes" {
   run_as_written()
   first = start_line_drawn_for("1")
   expect start_line_drawn_for("1") == first and start_line_drawn_for("2") != first
+}
+
+test "with no seed, each game has new lanes" {
+  run_as_written()
+  expect start_line_drawn_for(none) != start_line_drawn_for(none)
 }

@@ -98,6 +98,22 @@ test "a terminal that's too small pauses the race" {
   expect game.screen().contains("Paused") and game.app.cup.player().time == 0s
 }
 
+test "a larger terminal has the same screen, in its middle" {
+  var game = Game.new()
+  small = Screenshot(game.frame())
+  game.session.resize((120, 40))
+  large = Screenshot(game.frame())
+  for row in 0..24 { expect large.text(20, 8 + row, 80) == small.text(0, row, 80) }
+}
+
+test "time that passes while the program isn't running isn't raced blind" {
+  var game = Game.new()
+  game.press("\r")
+  game.session.advance(1m)
+  _ = game.screen()
+  expect game.app.cup.player().time == 20ms
+}
+
 test "the gauges show a flat forming, and a roll to a fresh edge" {
   var game = Game.new()
   expect game.screen().contains("←  1  1  1  1  1  1  1  1  →")
@@ -165,6 +181,9 @@ test "after each race the pencils line up by height, beside their own times and 
     }
 
     expect lines[0].ends_with("{news} the cup")
+
+    next = ["The Margin", "The Crossword", "The Signature", "The Fine Print", "a new cup"][race - 1]
+    expect lines[23].starts_with("Press Enter for {next},")
     game.press("\r")
   }
 
