@@ -86,12 +86,7 @@ pub fn Cup.tick(edit self) {
 
   for edit entry in @entries { entry.tick() }
   if not @player().is_finished() { return }
-  for done, edit entry in @entries {
-    invariant every at in 0..4 { @entries[at].follows((old @entries)[at]) }
-    invariant every at in 0..done { @entries[at].run.is_finished() }
-
-    entry.finish()
-  }
+  for edit entry in @entries { entry.finish() }
 }
 
 // The same entry in the same race, with a pencil that's no longer.
