@@ -19,7 +19,8 @@
 - A flat spreads a little into the faces next to it, and all wear blunts every face a little.
 - Steering is writing too, so it marks, wears and strains the tip. The tip can't leave the sheet.
 - A snap comes when the strain meter fills, never by chance. Strain drains while the pencil writes lightly or on a broad face.
-- A snap costs 1 second and 5 mm, and leaves every face 6 wide until the pencil is sharpened.
+- A snap costs 1 second and 5 mm, and leaves every face 6 wide until the pencil is sharpened. On the finish line it costs no time, since the clock has stopped.
+- A sharpening clears the strain along with the wear.
 - No cut takes a pencil below 50 mm, so the last one may be smaller.
 - During a snap or a sharpening the pencil can roll but not steer, and its pressure goes back to light.
 - Length, wear, roll and strain carry over from race to race. A new cup has new pencils, and the next seed's lanes.
@@ -27,3 +28,4 @@
 - When the player finishes, the rivals' races are played out at once.
 - Pencils of one height line up by their time in that race, with faults added. A tie for the cup goes to the taller pencil, and then to the player.
 - A terminal that becomes too small pauses the race.
+- If the program is suspended or held up, the race doesn't run on without the player.

@@ -67,6 +67,14 @@ test "a snap stops the pencil, and sharpening it then adds to the wait" {
   expect run.sharpenings == 1 and run.pencil.length == 150
 }
 
+test "a snap on the finish line costs length, but no time" {
+  lane = Lane { spans: List.filled(21, Span { middle: start_row, width: 9 }), gaps: [] }
+  var run = Run.new(Pencil.new(), lane)
+  run.act(:change_pressure)
+  run.wait(3s)
+  expect run.is_finished() and run.snaps == 1 and run.pencil.length == 165 and run.time == 720ms
+}
+
 test "during a snap or a sharpening, a pencil can roll but not steer either way" {
   var run = straight_run(9)
   run.act(:change_pressure)
