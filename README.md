@@ -31,7 +31,7 @@ the screen: which key makes which move, and how the state is drawn, are only tes
   falls off the sheet.
 - **Wear.** A step that doesn't snap wears only the face on the paper, three times as much if it's
   pressed hard. Writing never makes the line finer. A roll is an eighth of a turn and changes no
-  wear, and a face with no more wear on it or beside it is never broader.
+  wear, and rolling to a face with no more wear on it or beside it never broadens the line.
 - **Length.** No pencil gets longer until a new cup begins, and each starts a race as it finished the
   last. A sharpening takes 15 mm, or what's left above the stub, and leaves a fresh point with no
   strain. Before the finish, a run refuses one only for a stub or a fresh tip.
