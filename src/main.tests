@@ -20,6 +20,7 @@ test "q quits, and the terminal is put back" {
 }
 
 test "q quits from the title, a race, a pause and the line-up" {
+  set_time_limit(120s)
   run_as_written()
   (keys, wait, shown) = each(
     ("", 1s, "Steer."),
