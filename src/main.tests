@@ -1,7 +1,9 @@
 // These tests run the real main on a fake terminal. Time is simulated, so waiting takes no time.
 import sockets { FakeSignals }
 import system { FakeEnv, FakeLog, FakeStdin, FakeStdout }
+import tasks
 import unix { FakeTerminal }
+import extra/tui
 
 with Env = FakeEnv.new(),
   Log = FakeLog.new(),
@@ -74,4 +76,29 @@ test "the seed chooses the lanes" {
 test "with no seed, each game has new lanes" {
   run_as_written()
   expect start_line_drawn_for(none) != start_line_drawn_for(none)
+}
+
+// A terminal that takes no output from `from` until `until`, as when it's frozen or scroll-locked.
+type Stalled { from: MonotonicTime, until: MonotonicTime }
+
+Stalled is Stdout {
+  forward write, flush
+
+  fn write_unbuffered(self, data: [u8], more_ms: Int) -> Stdout.write_unbuffered {
+    now = Clock.monotonic()
+    if @from <= now < @until and tasks.sleep(@until - now) is not :woke { return :canceled }
+    Stdout.write_unbuffered(data, more_ms)
+  }
+}
+
+test "a race waits for a terminal that has stopped taking output" {
+  run_as_written()
+  start = Clock.monotonic()
+  Stdin.after(1s, "\r\r")
+  Stdin.after(12s + 100ms, "q")
+  with Stdout = Stalled { from: start + 2s, until: start + 12s } { expect main() == 0 }
+
+  var screen = tui.Pane.new(80, 24, 0)
+  _ = screen.push(Stdout.out[..Stdout.out.find_bytes("\x1b[?1049l") else panic("it never left")])
+  expect screen.frame(0).text().lines()[0].contains("0:01.")
 }
