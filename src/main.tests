@@ -78,27 +78,83 @@ test "with no seed, each game has new lanes" {
   expect start_line_drawn_for(none) != start_line_drawn_for(none)
 }
 
-// A terminal that takes no output from `from` until `until`, as when it's frozen or scroll-locked.
-type Stalled { from: MonotonicTime, until: MonotonicTime }
+// A terminal that takes no output between each of these pairs of times, as under Scroll Lock.
+type Stalling { stalls: List<(MonotonicTime, MonotonicTime)> }
 
-Stalled is Stdout {
+Stalling is Stdout {
   forward write, flush
 
   fn write_unbuffered(self, data: [u8], more_ms: Int) -> Stdout.write_unbuffered {
-    now = Clock.monotonic()
-    if @from <= now < @until and tasks.sleep(@until - now) is not :woke { return :canceled }
+    for (from, until) in @stalls {
+      now = Clock.monotonic()
+      if from <= now < until and tasks.sleep(until - now) is not :woke { return :canceled }
+    }
+
     Stdout.write_unbuffered(data, more_ms)
   }
+}
+
+// Each time that the first race's clock has shown on the terminal, in order.
+fn clocks_shown() -> List<Duration> {
+  var screen = tui.Pane.new(80, 24, 0), clocks = List<Duration>()
+  for call in Stdout.write_unbuffered.calls {
+    _ = screen.push(call.args.data)
+    header = screen.row(0).map(run => run.text).join("")
+    if header.cut_text(" 0:").1 is some(rest) {
+      hundredths = rest.first_bytes(5).replace(".", "").to_int() else panic("that's no clock")
+      clocks.push(10ms * hundredths)
+    }
+  }
+
+  clocks.dedup()
+  clocks
 }
 
 test "a race waits for a terminal that has stopped taking output" {
   run_as_written()
   start = Clock.monotonic()
   Stdin.after(1s, "\r\r")
-  Stdin.after(12s + 100ms, "q")
-  with Stdout = Stalled { from: start + 2s, until: start + 12s } { expect main() == 0 }
+  Stdin.after(12100ms, "q")
+  with Stdout = Stalling { stalls: [(start + 2s, start + 12s)] } { expect main() == 0 }
 
-  var screen = tui.Pane.new(80, 24, 0)
-  _ = screen.push(Stdout.out[..Stdout.out.find_bytes("\x1b[?1049l") else panic("it never left")])
-  expect screen.frame(0).text().lines()[0].contains("0:01.")
+  expect clocks_shown().last() is some(clock) and 1s <= clock <= 1120ms
+}
+
+// Each is the hundredths of a second for which the terminal works, and then for which it doesn't.
+type Stalls = List<(u8, u8)> where it.size <= 3
+
+// Each is a wait in hundredths of a second, and then one of `race_keys`.
+type Presses = List<(u8, u8)> where it.size <= 6
+
+const race_keys: List<Text> = ["\x1b[A", "\x1b[C", " ", "s", "p", "pp", "\r"]
+
+test "however the terminal stalls, the player is shown every tick of the race" (
+  stalls: Stalls,
+  presses: Presses,
+) {
+  set_time_limit(120s)
+  run_as_written()
+  start = Clock.monotonic()
+  var terminal = Stalling { stalls: [] }, stalled_until = 0s, pressed_at = 100ms
+  for (works, stuck) in stalls {
+    from = stalled_until + 10ms * (works % 30)
+    stalled_until = from + 10ms * stuck
+    terminal.stalls.push((start + from, start + stalled_until))
+  }
+
+  Stdin.after(pressed_at, "\r\r")
+  for (wait, key) in presses {
+    pressed_at += 10ms * (wait % 60)
+    Stdin.after(pressed_at, race_keys[key % race_keys.size])
+  }
+
+  // Enter ends any pause, and there's then time for ten ticks.
+  settled = max(stalled_until, pressed_at) + 10ms
+  Stdin.after(settled, "\r")
+  Stdin.after(settled + 230ms, "q")
+  with Stdout = terminal { expect main() == 0 }
+
+  clocks = clocks_shown()
+  expect clocks.size >= 10 and clocks[0] <= 20ms
+  for at in 1..clocks.size { expect clocks[at] == clocks[at - 1] + 20ms }
 }
