@@ -25,7 +25,7 @@ const move_keys: List<(Key, Move)> = [
 ]
 
 // This runs again after every key or timer, so change the state only inside a handler.
-pub fn show(edit app: App) {
+pub fn show(edit app: App, is_screen_behind: Bool) {
   if is_pressed(:char('q')) { ui.quit() }
   ui.with_size((columns, rows) => {
     if columns < stage_columns or rows < stage_rows {
@@ -36,14 +36,14 @@ pub fn show(edit app: App) {
       return
     }
 
-    handle_events(edit app)
+    handle_events(edit app, is_screen_behind)
     ui.canvas((edit frame) => {
       frame.put_frame((columns - stage_columns) / 2, (rows - stage_rows) / 2, stage(app))
     })
   })
 }
 
-fn handle_events(edit app: App) {
+fn handle_events(edit app: App, is_screen_behind: Bool) {
   for (key, move) in move_keys {
     if is_pressed(key) { app.act(move) }
   }
@@ -53,7 +53,10 @@ fn handle_events(edit app: App) {
     if app.phase is :paused { app.go_on() } else { app.pause() }
   }
 
-  if app.phase is :racing and ui.every("tick", run.tick_time) { app.tick() }
+  // The race waits for the screen, so that none of it is run blind.
+  if app.phase is :racing and ui.every("tick", run.tick_time) and not is_screen_behind {
+    app.tick()
+  }
 }
 
 // A letter works with Caps Lock on too.

@@ -17,7 +17,9 @@ fn Game.new() -> Game {
 }
 
 fn Game.frame(edit self) -> Frame {
-  @session.render((edit provider) => with ui.View = edit provider { show(edit @app) })
+  @session.render((edit provider) => with ui.View = edit provider {
+    show(edit @app, is_screen_behind: false)
+  })
 }
 
 fn Game.screen(edit self) -> Text { @frame().text() }
