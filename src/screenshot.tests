@@ -1,4 +1,5 @@
 // Reads a frame back as a player sees it, colors and all, for the tests of what's drawn.
+import colors { ColorSupport }
 import extra/tui { Color, Frame, Style }
 
 pub type Screenshot { columns: Size, cells: List<List<(Char, Style)>> }
@@ -12,6 +13,14 @@ pub fn Screenshot.new(frame: Frame) -> Screenshot {
   }
 
   Screenshot { columns: frame.columns, cells }
+}
+
+// As a terminal with these colors shows it.
+pub fn Screenshot.in_palette(frame: Frame, palette: ColorSupport) -> Screenshot {
+  var display = tui.Display.new(tui.Modes { palette })
+  var terminal = tui.Pane.new(tui.Dimension(frame.columns), tui.Dimension(frame.rows), 0)
+  _ = terminal.push(display.draw(frame))
+  Screenshot(terminal.frame(0))
 }
 
 pub fn Screenshot.style(self, column: Int, row: Int) -> Style { @cells[row][column].1 }

@@ -60,6 +60,15 @@ test "a stroke over the edge is red from the first cell outside the lane" {
   expect shot_of(cup).find([Paint.fault.color]) == [(20, 22), (20, 23), (21, 23), (22, 23)]
 }
 
+test "with only 16 colors, nothing but the faults is red" {
+  var cup = Cup.new(1), frame = Frame.new((80, rows))
+  for _ in 0..9 { cup.act(:down) }
+  cup.write_to(6)
+  draw(edit frame, 0, cup)
+  shot = Screenshot.in_palette(frame, :ansi16)
+  expect shot.find([shot.pixel(22, 23)]) == [(20, 22), (20, 23), (21, 23), (22, 23)]
+}
+
 // Each rival covers the pixel at its tip, and the one behind.
 fn specks(cup: Cup) -> List<(Int, Int)> {
   cup.entries[1..].flat_map(rival => {
