@@ -3,25 +3,27 @@ import extra/tui { Color, Frame, Style }
 
 // Where two paints share a cell, the later one in this table is drawn as the half block. That and
 // `fill`, the glyph for a whole cell, keep a picture readable on a terminal with no colors.
+// One with 16 shows each color as the nearest of those, so src/picture.tests checks that they
+// differ.
 pub table Paint | color: Color   | fill: Str {
   clear         | :usual         | " "
   paper         | :numbered(231) | " "
   verge         | :numbered(153) | "░"
-  gap_verge     | :numbered(110) | "░"
+  gap_verge     | :numbered(109) | "░"
   flat          | :numbered(251) | "·"
   guide         | :numbered(252) | "·"
-  warning       | :numbered(217) | "·"
-  wood          | :numbered(180) | "▒"
+  warning       | :numbered(214) | "·"
+  wood          | :numbered(179) | "▒"
   metal         | :numbered(248) | "▒"
-  eraser        | :numbered(211) | "▓"
+  eraser        | :numbered(212) | "▓"
   yellow        | :numbered(220) | "▓"
   dark_yellow   | :numbered(172) | "█"
   blue          | :numbered(39)  | "▓"
   dark_blue     | :numbered(26)  | "█"
   green         | :numbered(77)  | "▓"
   dark_green    | :numbered(28)  | "█"
-  violet        | :numbered(141) | "▓"
-  dark_violet   | :numbered(97)  | "█"
+  violet        | :numbered(134) | "▓"
+  dark_violet   | :numbered(91)  | "█"
   light_lead    | :numbered(243) | "█"
   dark_lead     | :numbered(235) | "█"
   fault         | :numbered(196) | "X"
