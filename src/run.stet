@@ -163,6 +163,12 @@ pub fn Run.act(edit self, move: Move) {
       and @stop == old @stop
   }
 
+  // A sharpening or a snap eases off. Otherwise the pressure and the roll change only when asked.
+  claim if @snaps == old @snaps and not (move is :sharpen and can_sharpen) {
+    (@pressure != old @pressure) == (is_racing and move is :change_pressure)
+      and (move is :roll_back | :roll_forward or @pencil.tip.roll == old @pencil.tip.roll)
+  }
+
   if @is_finished() { return }
   match move {
     :up => if @stop is none and @row > top_row { @step_to(@column, @row - 1) }
@@ -187,6 +193,9 @@ pub fn Run.tick(edit self) {
   // Time only carries a pencil straight on, and doesn't change one that hasn't written.
   claim @row == old @row
   claim @column == old @column + 1 or (@column == old @column and @pencil == old @pencil)
+
+  // Only a snap changes the pressure.
+  claim if @snaps == old @snaps { @pressure == old @pressure }
 
   if @is_finished() { return }
   @time += tick_time
