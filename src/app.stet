@@ -21,6 +21,13 @@ pub fn App.new(seed: Int) -> App { App { cup: Cup.new(seed) } }
 // At the start line the player can already roll and sharpen. The time for that is served once the
 // race begins.
 pub fn App.act(edit self, move: Move) {
+  // No move in a race is dropped, and none counts during a pause.
+  claim if old @phase is :racing {
+    @cup.entries[0].run == (old @cup).entries[0].run.after_move(move)
+  }
+
+  claim if old @phase is :paused { self == old self }
+
   if @phase is :racing or (@phase is :ready and move is not :up | :down) { @cup.act(move) }
 }
 

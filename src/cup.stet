@@ -69,7 +69,8 @@ pub fn Cup.is_race_over(self) -> Bool { @entries.all(entry => entry.run.is_finis
 pub fn Cup.next_course(self) -> Course? { Course.all.get(Int(@course) + 1) }
 
 pub fn Cup.act(edit self, move: Move) {
-  // The player's keys reach no rival, and can't put off the finish.
+  // The player's keys reach the player's run and no rival's, and can't put off the finish.
+  claim @entries[0].run == (old @entries)[0].run.after_move(move)
   claim every at in 1..4 { @entries[at] == (old @entries)[at] }
   claim @entries[0].run.most_ticks_left() <= (old @entries)[0].run.most_ticks_left()
 

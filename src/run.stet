@@ -183,6 +183,13 @@ pub fn Run.act(edit self, move: Move) {
   }
 }
 
+// For the claims of callers that pass a move on.
+pub spec fn Run.after_move(self, move: Move) -> Run {
+  var after = self
+  after.act(move)
+  after
+}
+
 // Lets `tick_time` pass.
 pub fn Run.tick(edit self) {
   // The clock runs until the finish, even while the pencil stands still.

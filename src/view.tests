@@ -75,6 +75,15 @@ test "a snap is announced" {
   expect game.screen().contains("SNAP! Press S to sharpen")
 }
 
+test "during a snap, the keys roll and sharpen but don't steer" {
+  var game = Game.new()
+  game.press("\r ")
+  game.wait(800ms)
+  game.press("{up}s{right}")
+  stopped = game.app.cup.player()
+  expect stopped.row == 14 and stopped.pencil.length == 150 and stopped.pencil.tip.roll == 1
+}
+
 test "nothing moves during a pause" {
   var game = Game.new()
   game.press("\r{up}p")
