@@ -4,6 +4,7 @@
 - **Who are the other pencils?** The spec lines up several but names one player. Three computer rivals race the same lane, each on its own sheet, under the same rules.
 - **Who wins?** The line-up goes by height, as the spec says. But a pencil that is never sharpened would always win that way, so the cup goes to the lowest total time, with time added for faults. Length is what a pencil has to spend over the whole cup.
 - **What happens at the stub?** It can't be sharpened again, and races on with the tip that it has.
+- **Should a snap on the finish line cost its second?** It costs only length and the point, since the clock has stopped. Adding the second to the score would make every snap cost the same.
 
 ## Rules that must always hold
 1. The width of my line comes from the worn shape of my tip and its current roll, and from nothing else.
@@ -28,4 +29,5 @@
 - When the player finishes, the rivals' races are played out at once.
 - Pencils of one height line up by their time in that race, with faults added. A tie for the cup goes to the taller pencil, and then to the player.
 - A terminal that becomes too small pauses the race.
-- If the program is suspended or held up, or the terminal stops taking output, the race doesn't run on without the player. It goes on by itself when the screen does.
+- If the program is suspended or held up, or the terminal stops taking output, the race doesn't run on without the player. It goes on by itself when the screen does, so a slow terminal slows the race. Output that's waiting in a buffer, such as ssh's, counts as taken.
+- With no colors, a fault that's one row high looks like any other mark. The header still counts it.

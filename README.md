@@ -40,6 +40,8 @@ the screen: which key makes which move, and how the state is drawn, are only tes
   cells of the paper, though getting that color onto the screen is only tested.
 - **Snaps.** A point snaps only when it's 1 or 2 wide and pressed hard, and just when its strain is
   full. During a snap or a sharpening a pencil can roll, but can't steer or move on.
+- **Moves.** Each move during a race reaches the player's pencil, and none counts during a pause.
+  Apart from a sharpening or a snap, the pressure and the roll change only when they're asked to.
 - **Every race ends,** whatever moves are made, as long as the clock is left to run. That holds for
   the rivals too. When the player finishes, the line-up comes, and every run in it is finished.
 - **The order.** The list for the line-up has each pencil once, tallest first, and those of one height
@@ -55,6 +57,8 @@ the screen: which key makes which move, and how the state is drawn, are only tes
 - How fast a pencil moves, that a stop lasts as long as it should, and that a tie on both time and
   height goes to the player.
 - How the rivals race, the keys, the start line, pausing and quitting.
+- That a race waits for a terminal that has stopped taking output.
+- That with 16 colors or more, nothing else on the track has a fault's color.
 - All that's drawn. The tests read back the track's marks, faults and guide dots, the gauges, and the
   line-up's pencils, figures, drawings and totals. They leave the finer points of the layout free.
 
