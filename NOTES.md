@@ -1,10 +1,7 @@
 # Notes
 
 ## Open questions about the spec
-- **Who are the other pencils?** The spec lines up several but names one player. Three computer rivals race the same lane, each on its own sheet, under the same rules.
-- **Who wins?** The line-up goes by height, as the spec says. But a pencil that is never sharpened would always win that way, so the cup goes to the lowest total time, with time added for faults. Length is what a pencil has to spend over the whole cup.
-- **What happens at the stub?** It can't be sharpened again, and races on with the tip that it has.
-- **Should a snap on the finish line cost its second?** It costs only length and the point, since the clock has stopped. Adding the second to the score would make every snap cost the same.
+- **Is a cup kept if I leave at its first start line, and there's no other to replace?** No. A cup is kept from the start of its first race, whether or not it replaces one.
 
 ## Rules that must always hold
 1. The width of my line comes from the worn shape of my tip and its current roll, and from nothing else.
@@ -13,8 +10,14 @@
 4. My point only snaps when I press hard on it while it's fine.
 5. After each race every pencil is in the line-up, tallest first, beside its own time and drawing.
 6. Every lane can be raced without a fault, and every race ends.
+7. A cup that I leave and continue goes on exactly as if I had only paused.
+8. The ghost's times and faults are exactly those of my best cup.
+9. A best is only ever replaced by a better cup on its seed, and is never lost, even if the game is killed while saving.
 
 ## Other rules
+- Three computer rivals race the same lane, each on its own sheet, under the same rules.
+- The line-up goes by height, but the cup goes to the lowest total time, with time added for faults.
+- A stub can't be sharpened again, and races on with the tip that it has.
 - A line is 1 to 6 cells wide. If its width is even, the extra row is below the tip.
 - A flat that's rolled a quarter turn lies along the lane, so it broadens sideways strokes instead.
 - A flat spreads a little into the faces next to it, and all wear blunts every face a little.
@@ -31,3 +34,16 @@
 - A terminal that becomes too small pauses the race.
 - If the program is suspended or held up, or the terminal stops taking output, the race doesn't run on without the player. It goes on by itself when the screen does, so a slow terminal slows the race. Output that's waiting in a buffer, such as ssh's, counts as taken.
 - With no colors, a fault that's one row high looks like any other mark. The header still counts it.
+- The title offers the kept cup whatever `--seed` says. It comes back at its start line, its line-up, or its race, paused.
+- One unfinished cup is kept. A new one replaces it when its first race starts, and that start line warns of it. A finished cup can't be continued.
+- A seed's best is the finished cup with the lowest total, then the taller pencil, then the earlier one. A seed's first finished cup is a "New best".
+- The bests are listed by total, and then by seed. The list opens on its first row.
+- The ghost is the seed's best from before this cup, so the last line-up compares a new best with the one that it replaced.
+- The difference at a gap is my time with faults added, less the ghost's, each on first reaching the column after the gap. It shows until the end of the next gap, or the finish. None shows before the first.
+- The ghost has no place in the line-up or the standings, and changes nobody's marks, faults or times. It waits at the finish if it gets there first.
+- The ghost's speck covers marks and rivals, but not faults or my pencil. Where its G would be under my Y, it's shown beside it.
+- The cup is saved when its first race starts, at each line-up, whenever my pencil gets shorter, and on leaving.
+- A race doesn't wait for a slow disk. A snap or a sharpening is announced, and the new length shown, once its save has ended.
+- A save that can't be read is refused like a damaged one. One that can't be written, even from the start, only makes saving fail.
+- If something else replaces the save during a game, it's left alone, and saving fails.
+- A failed save doesn't change the exit code.
