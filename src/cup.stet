@@ -3,6 +3,7 @@ import ./lane { Course, Lane }
 import ./pencil { Pencil }
 import ./rival { Rival }
 import ./run { Move, Run }
+import ./trace { Trace }
 
 pub type Driver = player | computer(Rival)
 
@@ -24,12 +25,19 @@ pub fn Entry.total(self) -> Duration {
 
 spec fn Entry.spec_total(self) -> Duration { @earlier + @run.spec_score() }
 
-// The player's entry is the first.
+// The player's entry is the first, and the traces are the player's.
 pub type Cup {
   pub readonly seed: Int,
   pub readonly course: Course,
   pub readonly entries: [Entry; 4],
+  pub readonly trace: Trace = Trace.new(0s),
+  pub readonly earlier_traces: List<Trace> = [],
 }
+  // Each race has one trace, which ends with the player's own time, faults and total.
+  claim @earlier_traces.size == Int(@course) and @trace.earlier == @entries[0].earlier
+  claim if @entries[0].run.is_finished() {
+    @trace.time == @entries[0].run.time and @trace.faults == @entries[0].run.sheet.faults
+  }
   // No pencil gets longer, in a race or between races.
   claim every method {
     every at in 0..4 {
@@ -41,6 +49,7 @@ pub type Cup {
   claim every method except [start_next_race] {
     @course == old @course and every at in 0..4 { @entries[at].follows((old @entries)[at]) }
   }
+  claim every method except [start_next_race] { @earlier_traces == old @earlier_traces }
   claim every method { @seed == old @seed }
 
 pub fn Cup.new(seed: Int) -> Cup {
@@ -86,7 +95,8 @@ pub fn Cup.tick(edit self) {
   claim @is_race_over() == @entries[0].run.is_finished()
 
   for edit entry in @entries { entry.tick() }
-  if not @player().is_finished() { return }
+  @trace.record(@entries[0].run)
+  if not @entries[0].run.is_finished() { return }
   for edit entry in @entries { entry.finish() }
 }
 
@@ -127,12 +137,16 @@ pub fn Cup.start_next_race(edit self) {
   claim Int(@course) == Int(old @course) + 1
   claim every entry in @entries { entry.run.sheet.lane == Lane.new(@course, @seed) }
 
+  claim @earlier_traces == old @earlier_traces + [old @trace]
+
   @course = @next_course() else panic("the cup is over")
   lane = Lane.new(@course, @seed)
   for edit entry in @entries {
     entry.earlier = entry.total()
     entry.run = Run.new(entry.run.pencil, lane)
   }
+
+  @earlier_traces.push(replace(edit @trace, Trace.new(@entries[0].earlier)))
 }
 
 // The pencils by height, tallest first. Those of one height go by their scores in this race.
