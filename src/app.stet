@@ -1,10 +1,16 @@
 // Which screen is showing, and how the player gets from one to the next.
+import ./bests { Best, Bests }
 import ./cup { Cup }
 import ./run { Move }
 
 pub type Phase = title | ready | racing | paused | line_up
 
-pub type App { pub readonly cup: Cup, pub readonly phase: Phase = :title }
+pub type App {
+  pub readonly cup: Cup,
+  pub readonly phase: Phase = :title,
+  pub readonly bests: Bests = Bests.new(),
+  pub readonly is_new_best: Bool = false,  // whether this cup has been finished, and is one
+}
   // No line-up shows a run that isn't finished.
   claim if @phase is :line_up { @cup.is_race_over() }
   // No pencil gets longer, unless the player has left the last line-up for a new cup.
@@ -13,10 +19,14 @@ pub type App { pub readonly cup: Cup, pub readonly phase: Phase = :title }
       @cup.entries[at].run.pencil.length <= (old @cup).entries[at].run.pencil.length
     }
   }
+  // A best is only ever replaced by a better cup on its seed, and is never lost.
+  claim every method { @bests.keeps(old @bests) }
 
 spec fn App.is_cup_over(self) -> Bool { @phase is :line_up and @cup.course is :fine_print }
 
 pub fn App.new(seed: Int) -> App { App { cup: Cup.new(seed) } }
+
+pub fn App.is_at_last_line_up(self) -> Bool { @phase is :line_up and @cup.is_over() }
 
 // At the start line the player can already roll and sharpen. The time for that is served once the
 // race begins.
@@ -45,6 +55,7 @@ pub fn App.tick(edit self) {
   if @phase is not :racing { return }
   @cup.tick()
   if @cup.is_race_over() { @phase = :line_up }
+  if @cup.is_over() { @is_new_best = @bests.offer(Best.of(@cup)) }
 }
 
 pub fn App.pause(edit self) {
@@ -59,14 +70,25 @@ pub fn App.go_on(edit self) {
     :title => @phase = :ready
     :ready | :paused => @phase = :racing
     :racing => {}
+    :line_up if @cup.is_over() => @start_cup(@cup.seed +% 1)
     :line_up => {
-      if @cup.next_course() is none {
-        @cup = Cup.new(@cup.seed +% 1)
-      } else {
-        @cup.start_next_race()
-      }
-
+      @cup.start_next_race()
       @phase = :ready
     }
   }
+}
+
+// What R does.
+pub fn App.race_again(edit self) {
+  claim @cup.seed == old @cup.seed
+
+  if @is_at_last_line_up() { @start_cup(@cup.seed) }
+}
+
+fn App.start_cup(edit self, seed: Int) {
+  proved require @is_cup_over()
+
+  @cup = Cup.new(seed)
+  @phase = :ready
+  @is_new_best = false
 }

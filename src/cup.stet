@@ -77,6 +77,8 @@ pub fn Cup.is_race_over(self) -> Bool { @entries.all(entry => entry.run.is_finis
 
 pub fn Cup.next_course(self) -> Course? { Course.all.get(Int(@course) + 1) }
 
+pub fn Cup.is_over(self) -> Bool { @is_race_over() and @next_course() is none }
+
 pub fn Cup.act(edit self, move: Move) {
   // The player's keys reach the player's run and no rival's, and can't put off the finish.
   claim @entries[0].run == (old @entries)[0].run.after_move(move)

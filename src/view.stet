@@ -49,6 +49,7 @@ fn handle_events(edit app: App, is_screen_behind: Bool) {
   }
 
   if is_pressed(:enter) { app.go_on() }
+  if is_pressed(:char('r')) { app.race_again() }
   if is_pressed(:char('p')) {
     if app.phase is :paused { app.go_on() } else { app.pause() }
   }
@@ -72,7 +73,7 @@ fn stage(app: App) -> Frame {
     :ready => draw_race(edit frame, app.cup, "Press Enter to start")
     :racing => draw_race(edit frame, app.cup, stop_notice(app.cup.player()))
     :paused => draw_race(edit frame, app.cup, "Paused. Press Enter to go on")
-    :line_up => line_up.draw(edit frame, app.cup)
+    :line_up => draw_line_up(edit frame, app)
   }
 
   frame.put(0, stage_rows - 1, key_help(app), Style { dim: true })
@@ -89,6 +90,17 @@ fn draw_race(edit frame: Frame, cup: Cup, banner: Str?) {
   }
 }
 
+fn draw_line_up(edit frame: Frame, app: App) {
+  line_up.draw(edit frame, app.cup)
+  if app.is_new_best {
+    frame.put(29, 0, "New best", Style { color: :green, bold: true })
+  }
+
+  if app.cup.is_over() {
+    frame.put(0, 1, "This was seed {app.cup.seed}.", Style { dim: true })
+  }
+}
+
 fn stop_notice(run: Run) -> Str? {
   match try run.stop?.delay {
     :sharpening => "Sharpening…"
@@ -102,6 +114,6 @@ fn key_help(app: App) -> Text {
     :ready | :racing | :paused =>
       "↑↓ steer   ←→ roll   Space press hard or ease off   S sharpen   P pause   Q quit"
     :line_up if app.cup.next_course() is some(next) => "Press Enter for {next.title}, or Q to quit."
-    :line_up => "Press Enter for a new cup, or Q to quit. This was seed {app.cup.seed}."
+    :line_up => "Press Enter for a new cup, R for the same seed, or Q to quit."
   }
 }

@@ -259,3 +259,41 @@ test "a stub says what it is, and races on" {
   game.race_as(:dash)
   expect game.screen().lines()[17].contains("You     50 mm")
 }
+
+// From a start line to the line-up, pressing nothing, and without drawing each frame.
+fn Game.race(edit self) {
+  @press("\r")
+  while @app.phase is :racing { @app.tick() }
+}
+
+// From the first start line to the last line-up, as this rival would race, or pressing nothing.
+fn Game.race_cup(edit self, style: Rival?) {
+  for race in 1..=5 {
+    if race > 1 { @press("\r") }
+    if style is some(rival) { @race_as(rival) } else { @race() }
+  }
+}
+
+test "R races the same seed again, and only a better cup on it is a new best" {
+  var game = Game.new()
+  cups: List<(Rival?, Bool)> = [(none, true), (none, false), (:dash, true), (none, false)]
+  for (style, is_best) in cups {
+    game.race_cup(style)
+    expect game.screen().contains("New best") == is_best
+    expect game.screen().contains("R for the same seed")
+    game.press("r")
+    expect game.app.cup == Cup.new(1) and game.screen().contains("Press Enter to start")
+  }
+
+  game.race()
+  expect not game.screen().contains("New best")
+}
+
+test "R does nothing until the cup is over" {
+  var game = Game.at_title()
+  for _ in 0..each(0..=2) { game.press("\r") }
+  if game.app.phase is :racing and each(false, true) { game.race() }
+  before = game.app
+  game.press("r")
+  expect game.app == before
+}
