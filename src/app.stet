@@ -10,7 +10,13 @@ pub type App {
   pub readonly phase: Phase = :title,
   pub readonly bests: Bests = Bests.new(),
   pub readonly is_new_best: Bool = false,  // whether this cup has been finished, and is one
+  pub readonly choice: Size? = none,       // the chosen row, while the list of bests is showing
 }
+  // The list never hides a cup that's under way.
+  claim @choice is none or @phase is :title or @is_cup_over()
+  claim if @phase is :title {
+    every at in 0..4 { @cup.entries[at].run.pencil.length == 170 }
+  }
   // No line-up shows a run that isn't finished.
   claim if @phase is :line_up { @cup.is_race_over() }
   // No pencil gets longer, unless the player has left the last line-up for a new cup.
@@ -24,7 +30,9 @@ pub type App {
 
 spec fn App.is_cup_over(self) -> Bool { @phase is :line_up and @cup.course is :fine_print }
 
-pub fn App.new(seed: Int) -> App { App { cup: Cup.new(seed) } }
+pub fn App.new(seed: Int, take bests: Bests = Bests.new()) -> App {
+  App { cup: Cup.new(seed), bests }
+}
 
 pub fn App.is_at_last_line_up(self) -> Bool { @phase is :line_up and @cup.is_over() }
 
@@ -64,7 +72,19 @@ pub fn App.pause(edit self) {
 
 // What Enter does.
 pub fn App.go_on(edit self) {
-  claim @cup.seed == if (old self).is_cup_over() { old @cup.seed +% 1 } else { old @cup.seed }
+  claim if old @choice is none {
+    @cup.seed == if (old self).is_cup_over() { old @cup.seed +% 1 } else { old @cup.seed }
+  }
+
+  // In the list, it starts a cup on the chosen seed.
+  claim if old @choice is some(row) and (old @bests).listed().get(row) is some(best) {
+    @cup.seed == best.seed and @phase is :ready
+  }
+
+  if @choice is some(row) {
+    if @bests.listed().get(row) is some(best) { @start_cup(best.seed) }
+    return
+  }
 
   match @phase {
     :title => @phase = :ready
@@ -82,13 +102,28 @@ pub fn App.go_on(edit self) {
 pub fn App.race_again(edit self) {
   claim @cup.seed == old @cup.seed
 
-  if @is_at_last_line_up() { @start_cup(@cup.seed) }
+  if @is_at_last_line_up() and @choice is none { @start_cup(@cup.seed) }
+}
+
+// What B does.
+pub fn App.toggle_list(edit self) {
+  if @choice is not none {
+    @choice = none
+  } else if @phase is :title or @is_at_last_line_up() {
+    @choice = 0
+  }
+}
+
+// The choice stops at either end of the list.
+pub fn App.move_choice(edit self, rows: Int) {
+  if @choice is some(row) and 0 <= row + rows < @bests.by_seed.size { @choice = row + rows }
 }
 
 fn App.start_cup(edit self, seed: Int) {
-  proved require @is_cup_over()
+  proved require @phase is :title or @is_cup_over()
 
   @cup = Cup.new(seed)
   @phase = :ready
   @is_new_best = false
+  @choice = none
 }

@@ -67,5 +67,17 @@ pub fn Bests.offer(edit self, cup: Best) -> Bool {
   true
 }
 
+// The lowest total is first, and then the lowest seed.
+pub fn Bests.listed(self) -> List<Frozen<Best>> {
+  claim is_permutation(result, @by_seed.values())
+  claim every at in 1..result.size {
+    (above, below) = (result[at - 1].value, result[at].value)
+    above.total().ms() < below.total().ms()
+      or (above.total().ms() == below.total().ms() and above.seed <= below.seed)
+  }
+
+  @by_seed.values().sorted_by(best => (best.total().ms(), best.seed))
+}
+
 // The lower, the better.
 fn rank(best: Best) -> (Duration, Int) { (best.total(), -best.height) }

@@ -2,6 +2,7 @@
 import extra/term_ui as ui
 import extra/tui { Frame, Key, Style }
 import ./app { App }
+import ./best_list
 import ./cup { Cup }
 import ./dashboard
 import ./line_up
@@ -44,10 +45,16 @@ pub fn show(edit app: App, is_screen_behind: Bool) {
 }
 
 fn handle_events(edit app: App, is_screen_behind: Bool) {
-  for (key, move) in move_keys {
-    if is_pressed(key) { app.act(move) }
+  if app.choice is none {
+    for (key, move) in move_keys {
+      if is_pressed(key) { app.act(move) }
+    }
+  } else {
+    if is_pressed(:up) { app.move_choice(-1) }
+    if is_pressed(:down) { app.move_choice(1) }
   }
 
+  if is_pressed(:char('b')) { app.toggle_list() }
   if is_pressed(:enter) { app.go_on() }
   if is_pressed(:char('r')) { app.race_again() }
   if is_pressed(:char('p')) {
@@ -69,6 +76,7 @@ fn is_pressed(key: Key) -> Bool {
 fn stage(app: App) -> Frame {
   var frame = Frame.new((stage_columns, stage_rows))
   match app.phase {
+    _ if app.choice is some(row) => best_list.draw(edit frame, app.bests, row)
     :title => title.draw(edit frame)
     :ready => draw_race(edit frame, app.cup, "Press Enter to start")
     :racing => draw_race(edit frame, app.cup, stop_notice(app.cup.player()))
@@ -109,11 +117,16 @@ fn stop_notice(run: Run) -> Str? {
 }
 
 fn key_help(app: App) -> Text {
+  if app.choice is not none {
+    if app.bests.by_seed.is_empty() { return "Press B to go back, or Q to quit." }
+    return "↑↓ choose   Enter start a cup on that seed   B back   Q quit"
+  }
+
   match app.phase {
-    :title => "Press Enter to go to the start line, or Q to quit."
+    :title => "Press Enter to go to the start line, B for your best cups, or Q to quit."
     :ready | :racing | :paused =>
       "↑↓ steer   ←→ roll   Space press hard or ease off   S sharpen   P pause   Q quit"
     :line_up if app.cup.next_course() is some(next) => "Press Enter for {next.title}, or Q to quit."
-    :line_up => "Press Enter for a new cup, R for the same seed, or Q to quit."
+    :line_up => "Press Enter for a new cup, R for the same seed, B for bests, or Q to quit."
   }
 }
