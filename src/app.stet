@@ -2,6 +2,7 @@
 import ./bests { Best, Bests }
 import ./cup { Cup }
 import ./run { Move }
+import ./trace { Trace }
 
 pub type Phase = title | ready | racing | paused | line_up
 
@@ -9,9 +10,12 @@ pub type App {
   pub readonly cup: Cup,
   pub readonly phase: Phase = :title,
   pub readonly bests: Bests = Bests.new(),
+  pub readonly ghost: Frozen<Best>? = none,
   pub readonly is_new_best: Bool = false,  // whether this cup has been finished, and is one
   pub readonly choice: Size? = none,       // the chosen row, while the list of bests is showing
 }
+  // The ghost is the best on this cup's seed. A cup that beats it is still compared with it.
+  claim @is_cup_over() or @ghost == @bests.by_seed.get(@cup.seed)
   // The list never hides a cup that's under way.
   claim @choice is none or @phase is :title or @is_cup_over()
   claim if @phase is :title {
@@ -31,10 +35,16 @@ pub type App {
 spec fn App.is_cup_over(self) -> Bool { @phase is :line_up and @cup.course is :fine_print }
 
 pub fn App.new(seed: Int, take bests: Bests = Bests.new()) -> App {
-  App { cup: Cup.new(seed), bests }
+  App { cup: Cup.new(seed), ghost: bests.by_seed.get(seed), bests }
 }
 
 pub fn App.is_at_last_line_up(self) -> Bool { @phase is :line_up and @cup.is_over() }
+
+// How the ghost ran the present race.
+pub fn App.ghost_trace(self) -> read Trace? {
+  ghost = try @ghost
+  ghost.traces[Int(@cup.course)]
+}
 
 // At the start line the player can already roll and sharpen. The time for that is served once the
 // race begins.
@@ -124,6 +134,7 @@ fn App.start_cup(edit self, seed: Int) {
 
   @cup = Cup.new(seed)
   @phase = :ready
+  @ghost = @bests.by_seed.get(seed)
   @is_new_best = false
   @choice = none
 }

@@ -7,6 +7,7 @@ import ./picture { Paint }
 import ./run { Run }
 import ./sprite
 import ./tip { Tip, Turns, face_count }
+import ./trace { Spot }
 import ./words
 
 const plain = Style {}
@@ -16,18 +17,18 @@ const good = Style { color: :green, bold: true }
 const bad = Style { color: :red, bold: true }
 
 // Takes two rows.
-pub fn draw_header(edit frame: Frame, cup: Cup) {
+pub fn draw_header(edit frame: Frame, cup: Cup, ghost: Spot? = none) {
   run = cup.player()
   frame.put(0, 0, words.race_title(cup), strong)
   frame.put(36, 0, words.clock(run.time), strong)
   faults =
     "{run.sheet.faults.with_noun("fault", "faults")} +{run.penalty().float_seconds().to_fixed(1)}s"
   frame.put(frame.columns - faults.size, 0, faults, if run.sheet.faults == 0 { muted } else { bad })
-  draw_field(edit frame, cup)
+  draw_field(edit frame, cup, ghost)
 }
 
-// The whole lane in one row, with its gaps and each pencil's initial. The player's is drawn last.
-fn draw_field(edit frame: Frame, cup: Cup) {
+// The whole lane in one row, with its gaps and each pencil's initial. The player's is never hidden.
+fn draw_field(edit frame: Frame, cup: Cup, ghost: Spot?) {
   lane = cup.player().sheet.lane
   (last_x, finish) = (frame.columns - 1, lane.finish_column())
   frame.put(0, 1, "─".repeat(last_x) + "┤", muted)
@@ -36,6 +37,16 @@ fn draw_field(edit frame: Frame, cup: Cup) {
     style = Style { color: sprite.barrel(entry.driver).0.color, bold: true, reverse: true }
     frame.put(entry.run.column * last_x / finish, 1, entry.driver.title().first_bytes(1), style)
   }
+
+  // A close race would keep the G under the player's initial, so then it goes beside it.
+  spot = ghost else return
+  column = cup.player().column
+  var x = spot.column * last_x / finish
+  if x == column * last_x / finish {
+    x += if x == last_x or (x > 0 and spot.column <= column) { -1 } else { 1 }
+  }
+
+  frame.put(x, 1, "G", Style { color: Paint.ghost.color, bold: true, reverse: true })
 }
 
 // Takes six rows.

@@ -137,3 +137,18 @@ test "the header has the player's own clock, and each pencil's place in the fiel
     "─────────────────══────────────────══─Y───────M────D─══────────────────══──────┤",
   ]
 }
+
+test "the ghost's G is at its place in the field, or beside the player's initial" {
+  (column, ghost_column, player_x, ghost_x) = each(
+    (4, 4, 0, 1),
+    (204, 100, 38, 18),
+    (204, 204, 38, 37),
+    (204, 206, 38, 39),
+    (204, 419, 38, 79),
+  )
+  var cup = Cup.new(1), frame = Frame.new((80, 2))
+  while cup.player().column < column { cup.tick() }
+  draw_header(edit frame, cup, Spot { column: ghost_column, row: 14 })
+  field = frame.text().lines()[1].char_list()
+  expect field.find('Y') == player_x and field.find('G') == ghost_x
+}

@@ -24,6 +24,7 @@ pub table Paint | color: Color   | fill: Str {
   dark_green    | :numbered(28)  | "█"
   violet        | :numbered(134) | "▓"
   dark_violet   | :numbered(91)  | "█"
+  ghost         | :numbered(100) | "G"
   light_lead    | :numbered(243) | "█"
   dark_lead     | :numbered(235) | "█"
   fault         | :numbered(196) | "X"

@@ -1,7 +1,7 @@
 import colors { ColorSupport }
 import ./screenshot { Screenshot }
 
-// What a player has to tell apart on the paper: the lane, the dots ahead, the rivals and the marks.
+// What a player has to tell apart on the paper: the lane, the dots ahead, the specks and the marks.
 const on_paper: List<Paint> = [
   :paper,
   :verge,
@@ -11,6 +11,7 @@ const on_paper: List<Paint> = [
   :blue,
   :green,
   :violet,
+  :ghost,
   :light_lead,
   :dark_lead,
 ]

@@ -5,6 +5,7 @@ import ./lane { Row, sheet_rows }
 import ./picture { Paint }
 import ./run { Run }
 import ./sprite
+import ./trace { Spot }
 
 pub const rows = sheet_rows / 2
 
@@ -16,11 +17,11 @@ const guide_length = 30
 
 const millimeters_per_pixel = 7.0
 
-pub fn draw(edit frame: Frame, top: Int, cup: Cup) {
+pub fn draw(edit frame: Frame, top: Int, cup: Cup, ghost: Spot? = none) {
   run = cup.player()
   picture.draw(edit frame, (0, top), frame.columns, rows, (x, y) => {
     column = run.column - tip_x + x
-    pencil_paint(run, column, y) else paper_paint(cup, column, Row(y))
+    pencil_paint(run, column, y) else paper_paint(cup, ghost, column, Row(y))
   })
 }
 
@@ -32,7 +33,7 @@ fn pencil_paint(run: Run, column: Int, row: Int) -> Paint? {
   sprite.paint(:player, run.pencil, size, back * 0.8 + up * 0.6, back * 0.6 - up * 0.8)
 }
 
-fn paper_paint(cup: Cup, column: Int, row: Row) -> Paint {
+fn paper_paint(cup: Cup, ghost: Spot?, column: Int, row: Row) -> Paint {
   // What's painted as a fault is just what counts as one.
   claim (result is :fault) == cup.entries[0].run.sheet.has_fault_at(column, row)
 
@@ -41,6 +42,7 @@ fn paper_paint(cup: Cup, column: Int, row: Row) -> Paint {
 
   cell = run.sheet.cell(column, row)
   if cell.is_fault() { return :fault }
+  if ghost is some(tip) and is_in_cross(tip, column, row) { return :ghost }
   if cell.ink is :dark { return :dark_lead }
   if cell.ink is :light { return :light_lead }
   if rival_paint(cup, column, row) is some(paint) { return paint }
@@ -59,6 +61,11 @@ fn paper_paint(cup: Cup, column: Int, row: Row) -> Paint {
 
   is_checker = column >= lane.finish_column() and (column + row) % 2 == 0
   if is_checker { :metal } else { :paper }
+}
+
+// The ghost's speck is a cross, so that it's told from a rival's by its shape as well as its color.
+fn is_in_cross(middle: Spot, column: Int, row: Int) -> Bool {
+  (column - middle.column).abs() + (row - middle.row).abs() <= 1
 }
 
 // A rival writes on its own sheet, so only a speck of its color shows where it has got to.

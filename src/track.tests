@@ -130,3 +130,23 @@ test "the pencil hides nothing ahead of its tip, and is drawn shorter as it's us
 
   expect every at in 1..8 { sizes[at] < sizes[at - 1] }
 }
+
+test "the ghost is a cross that shows over the player's line, but hides no fault" {
+  var cup = Cup.new(1), frame = Frame.new((80, rows))
+  for _ in 0..7 { cup.act(:down) }
+  cup.write_to(14)
+  cup.act(:down)
+  cup.write_to(15)
+  draw(edit frame, 0, cup, Spot { column: 14, row: 21 })
+  expect Screenshot(frame).find([Paint.fault.color]) == [(21, 22), (22, 22)]
+
+  draw(edit frame, 0, cup, Spot { column: 8, row: 21 })
+  expect Screenshot(frame).find([Paint.ghost.color])
+    == [(15, 20), (14, 21), (15, 21), (16, 21), (15, 22)]
+}
+
+test "with no colors, the ghost's speck has a G in it" {
+  var frame = Frame.new((80, rows))
+  draw(edit frame, 0, Cup.new(1), Spot { column: 30, row: each(14, 15) })
+  expect frame.text().count("G") == 1
+}

@@ -3,7 +3,6 @@ import extra/term_ui as ui
 import extra/tui { Frame, Key, Style }
 import ./app { App }
 import ./best_list
-import ./cup { Cup }
 import ./dashboard
 import ./line_up
 import ./run { Move, Run }
@@ -78,9 +77,9 @@ fn stage(app: App) -> Frame {
   match app.phase {
     _ if app.choice is some(row) => best_list.draw(edit frame, app.bests, row)
     :title => title.draw(edit frame)
-    :ready => draw_race(edit frame, app.cup, "Press Enter to start")
-    :racing => draw_race(edit frame, app.cup, stop_notice(app.cup.player()))
-    :paused => draw_race(edit frame, app.cup, "Paused. Press Enter to go on")
+    :ready => draw_race(edit frame, app, "Press Enter to start")
+    :racing => draw_race(edit frame, app, stop_notice(app.cup.player()))
+    :paused => draw_race(edit frame, app, "Paused. Press Enter to go on")
     :line_up => draw_line_up(edit frame, app)
   }
 
@@ -88,9 +87,11 @@ fn stage(app: App) -> Frame {
   frame
 }
 
-fn draw_race(edit frame: Frame, cup: Cup, banner: Str?) {
-  dashboard.draw_header(edit frame, cup)
-  track.draw(edit frame, track_top, cup)
+fn draw_race(edit frame: Frame, app: App, banner: Str?) {
+  cup = app.cup
+  ghost_spot = app.ghost_trace().map(ghost => ghost.spot_at(cup.player().time))
+  dashboard.draw_header(edit frame, cup, ghost_spot)
+  track.draw(edit frame, track_top, cup, ghost_spot)
   dashboard.draw_gauges(edit frame, track_top + track.rows, cup.player())
   if banner is some(text) {
     left = (stage_columns - text.char_count()) / 2 - 1

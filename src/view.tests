@@ -1,4 +1,5 @@
-import ./bests { Bests, made_up_best }
+import ./bests { Best, Bests, finished_cup, made_up_best }
+import ./cup { Cup }
 import ./drawing
 import ./picture { Paint }
 import ./rival { Rival }
@@ -358,4 +359,59 @@ test "the longest seed fits in the list" {
   var game = Game { ..Game.at_title(), app: App.new(1, bests) }
   game.press("b")
   expect game.row(3) == "> -9223372036854775808 1000:00.00 0 170 mm 1"
+}
+
+// At the first start line of this seed, when seed 1 has a best that was raced in this style.
+fn Game.with_best(style: Rival?, seed: Int = 1) -> Game {
+  var bests = Bests.new()
+  _ = bests.offer(Best.of(finished_cup(1, style)))
+  var game = Game { ..Game.at_title(), app: App.new(seed, bests) }
+  game.press("\r")
+  game
+}
+
+fn Game.ghost_pixels(edit self) -> List<(Int, Int)> {
+  Screenshot(@frame()).find([Paint.ghost.color]).filter(((_, y)) => 4 <= y < 34)
+}
+
+test "only a seed with a best has a ghost" {
+  seed = each(1, 2)
+  var game = Game.with_best(none, seed)
+  expect game.row(1).contains("G") == (seed == 1) and game.ghost_pixels().is_empty() == (seed == 2)
+}
+
+test "the ghost moves off while the player sharpens, and waits during a pause" {
+  var game = Game.with_best(none)
+  game.race()
+  game.press("\rs\r")
+  game.wait(1s)
+  expect game.ghost_pixels() == [(32, 17), (31, 18), (32, 18), (33, 18), (32, 19)]
+
+  game.press("p")
+  game.wait(200ms)
+  expect game.ghost_pixels()[2] == (32, 18)
+}
+
+test "the ghost runs each race as the best did, stops included, and changes nobody's race" {
+  var game = Game.with_best(:dash), alone = Cup.new(1), best = Cup.new(1)
+  for race in 1..=5 {
+    game.press("\r")
+    while game.app.phase is :racing {
+      if Rival.dash.choose(best.player()) is some(move) { best.act(move) }
+      best.tick()
+      alone.tick()
+      game.app.tick()
+      spot = game.app.ghost_trace()?.spot_at(alone.player().time) else panic("no ghost")
+      expect (spot.column, spot.row) == (best.player().column, best.player().row)
+    }
+
+    expect game.app.cup == alone and game.screen().count(" mm") == 4
+    if race < 5 {
+      game.press("\r")
+      best.start_next_race()
+      alone.start_next_race()
+    }
+  }
+
+  expect best.player().pencil.length < 170
 }
