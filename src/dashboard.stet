@@ -56,6 +56,13 @@ pub fn draw_gauges(edit frame: Frame, top: Int, run: Run) {
   draw_readings(edit frame, 48, top + 1, run)
 }
 
+// This goes in the gauges' first row, above the other readings.
+pub fn draw_difference(edit frame: Frame, top: Int, difference: Duration) {
+  style = if difference < 0s { good } else if difference > 0s { bad } else { plain }
+  frame.put(48, top, "Ghost", muted)
+  frame.put(57, top, words.difference(difference), style)
+}
+
 // The lead from its end, with the paper below it. The flats are pale.
 fn tip_paint(worn: Tip, x: Int, y: Int) -> Paint {
   radius = 5.1

@@ -4,6 +4,7 @@ import ./cup { Cup, Driver, Entry }
 import ./drawing
 import ./picture
 import ./sprite
+import ./trace { Trace }
 import ./words
 
 const top = 2
@@ -33,6 +34,12 @@ pub fn draw(edit frame: Frame, cup: Cup) {
     text = "{place + 1}. {entry.driver.title()} {words.clock(entry.total())}"
     frame.put(6 + place * 19, frame.rows - 2, text, name_style(entry.driver))
   }
+}
+
+pub fn draw_differences(edit frame: Frame, own: Trace, ghost: Trace) {
+  race = words.difference(own.score() - ghost.score())
+  text = "Ghost: race {race}, cup {words.difference(own.total() - ghost.total())}"
+  frame.put(frame.columns - text.size, 1, text, Style {})
 }
 
 fn headline(cup: Cup, leader: Driver) -> Text {

@@ -52,3 +52,10 @@ pub fn Trace.spot_at(self, time: Duration) -> Spot {
     row: @turns.last_where(turn => turn.tick <= tick)?.row else start_row,
   }
 }
+
+// This race's score less the other's, at the last gap that this one has passed. The other has to
+// have finished the same lane.
+pub fn Trace.gap_difference(self, other: Trace) -> Duration? {
+  latest = try @splits.last()
+  latest - other.splits[@splits.size - 1]
+}

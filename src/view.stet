@@ -14,6 +14,7 @@ const stage_columns = 80
 const stage_rows = 24
 
 const track_top = 2
+const gauges_top = track_top + track.rows
 
 const move_keys: List<(Key, Move)> = [
   (:up, :up),
@@ -92,7 +93,11 @@ fn draw_race(edit frame: Frame, app: App, banner: Str?) {
   ghost_spot = app.ghost_trace().map(ghost => ghost.spot_at(cup.player().time))
   dashboard.draw_header(edit frame, cup, ghost_spot)
   track.draw(edit frame, track_top, cup, ghost_spot)
-  dashboard.draw_gauges(edit frame, track_top + track.rows, cup.player())
+  dashboard.draw_gauges(edit frame, gauges_top, cup.player())
+  if app.ghost_trace() is some(ghost) and cup.trace.gap_difference(ghost) is some(difference) {
+    dashboard.draw_difference(edit frame, gauges_top, difference)
+  }
+
   if banner is some(text) {
     left = (stage_columns - text.char_count()) / 2 - 1
     frame.put(left, track_top, " {text} ", Style { bold: true, reverse: true })
@@ -101,6 +106,7 @@ fn draw_race(edit frame: Frame, app: App, banner: Str?) {
 
 fn draw_line_up(edit frame: Frame, app: App) {
   line_up.draw(edit frame, app.cup)
+  if app.ghost_trace() is some(ghost) { line_up.draw_differences(edit frame, app.cup.trace, ghost) }
   if app.is_new_best {
     frame.put(29, 0, "New best", Style { color: :green, bold: true })
   }

@@ -415,3 +415,77 @@ test "the ghost runs each race as the best did, stops included, and changes nobo
 
   expect best.player().pencil.length < 170
 }
+
+// Goes on with a race, as this rival would or pressing nothing.
+fn Game.race_to(edit self, column: Int, style: Rival?) {
+  while @app.cup.player().column < column {
+    if style is some(rival) and rival.choose(@app.cup.player()) is some(move) { @app.act(move) }
+    @app.tick()
+  }
+}
+
+fn Game.difference(edit self) -> Text { Screenshot(@frame()).text(57, 17, 23) }
+
+test "each gap's difference shows from its end until the next one's, whoever is ahead" {
+  (own_style, ghost_style) = each<(Rival?, Rival?)>((none, none), (:dash, none), (none, :dash))
+  var game = Game.with_best(ghost_style), best = Game.new(), expected = ""
+  game.press("\r")
+  best.press("\r")
+  for end in [106, 202, 298, 394] {
+    game.race_to(end - 1, own_style)
+    expect game.difference() == expected
+
+    game.race_to(end, own_style)
+    best.race_to(end, ghost_style)
+    expected = words.difference(game.app.cup.player().score() - best.app.cup.player().score())
+    expect game.difference() == expected and expected.starts_with("-") == (own_style is not none)
+    expect (expected == "0.00") == (own_style == ghost_style)
+  }
+
+  // Later faults don't change it.
+  game.press(up.repeat(20))
+  game.wait(20ms)
+  expect game.difference() == expected
+}
+
+test "with no ghost, no difference is shown" {
+  var game = Game.new()
+  game.press("\r")
+  game.race_to(106, none)
+  expect not game.screen().contains("Ghost")
+  game.race()
+  expect not game.screen().contains("Ghost")
+}
+
+test "the last line-up has room for the longest seed beside the differences" {
+  var game = Game { ..Game.at_title(), app: App.new(Int.min_value()) }
+  game.press("\r")
+  game.race_cup(:dash)
+  game.press("r")
+  game.race_cup(none)
+  expect game.row(1).starts_with("This was seed -9223372036854775808. Ghost: race +")
+  expect game.row(23).ends_with("B for bests, or Q to quit.")
+}
+
+test "a new best is compared with the one that it beat, and is the next cup's ghost" {
+  var game = Game.with_best(none)
+  game.race()
+  expect game.row(1) == "Ghost: race 0.00, cup 0.00"
+  for race in 2..=5 {
+    game.press("\rs")
+    game.race()
+    if race == 2 { expect game.row(1) == "Ghost: race -22.70, cup -22.70" }
+  }
+
+  expect game.row(1).ends_with("race -40.10, cup -126.00") and game.row(0).contains("New best")
+
+  game.press("r ")
+  game.race()
+  expect game.row(1) == "Ghost: race +25.72, cup +25.72"
+  for _ in 2..=5 {
+    game.press("\r")
+    game.race()
+  }
+
+  expect game.row(1).ends_with("cup +154.12") and not game.row(0).contains("New best")
+}

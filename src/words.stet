@@ -15,6 +15,20 @@ test clock {
   100m    => "100:00.00"
 }
 
+// In seconds, and signed unless it's zero.
+pub fn difference(time: Duration) -> Text {
+  sign = if time < 0s { "-" } else if time > 0s { "+" } else { "" }
+  hundredths = time.ms().abs() / 10
+  "{sign}{hundredths / 100}.{(hundredths % 100).zero_pad(2)}"
+}
+
+test difference {
+  0s         => "0.00"
+  20ms       => "+0.02"
+  0s - 400ms => "-0.40"
+  154120ms   => "+154.12"
+}
+
 pub fn race_title(cup: Cup) -> Text {
   "Race {Int(cup.course) + 1} of {Course.all.size}: {cup.course.title}"
 }
