@@ -2,6 +2,7 @@
 import ./bests { Best, Bests }
 import ./cup { Cup }
 import ./run { Move }
+import ./save { Kept, Save, Stage }
 import ./trace { Trace }
 
 pub type Phase = title | ready | racing | paused | line_up
@@ -10,12 +11,19 @@ pub type App {
   pub readonly cup: Cup,
   pub readonly phase: Phase = :title,
   pub readonly bests: Bests = Bests.new(),
+  pub readonly kept: Frozen<Kept>? = none,  // an earlier cup, until it's continued or replaced
   pub readonly ghost: Frozen<Best>? = none,
   pub readonly is_new_best: Bool = false,  // whether this cup has been finished, and is one
   pub readonly choice: Size? = none,       // the chosen row, while the list of bests is showing
 }
+  claim @is_cup_over() or not @is_new_best
   // The ghost is the best on this cup's seed. A cup that beats it is still compared with it.
   claim @is_cup_over() or @ghost == @bests.by_seed.get(@cup.seed)
+  // A kept cup stays until it's continued, or a new cup's first race starts.
+  claim @kept is none or not @has_started()
+  claim every method {
+    @kept == old @kept or @has_started() or @cup == (old @kept)?.cup
+  }
   // The list never hides a cup that's under way.
   claim @choice is none or @phase is :title or @is_cup_over()
   claim if @phase is :title {
@@ -34,8 +42,63 @@ pub type App {
 
 spec fn App.is_cup_over(self) -> Bool { @phase is :line_up and @cup.course is :fine_print }
 
-pub fn App.new(seed: Int, take bests: Bests = Bests.new()) -> App {
-  App { cup: Cup.new(seed), ghost: bests.by_seed.get(seed), bests }
+pub fn App.new(seed: Int, saved: Save = Save {}) -> App {
+  claim result.save() == saved
+
+  ghost = saved.bests.by_seed.get(seed)
+  App { cup: Cup.new(seed), bests: saved.bests, kept: saved.kept, ghost }
+}
+
+// Whether this cup's first race has started.
+fn App.has_started(self) -> Bool {
+  not (@phase is :title or (@phase is :ready and @cup.course is :doodle))
+}
+
+// All that there is to remember, if the player left now.
+pub fn App.save(self) -> Save {
+  claim result.bests == @bests
+  claim if @is_cup_over() { result.kept is none }
+
+  if not @has_started() or @is_at_last_line_up() { return Save { bests: @bests, kept: @kept } }
+  stage: Stage = match @phase {
+    :title | :ready => :start_line
+    :racing | :paused => :race
+    :line_up => :line_up
+  }
+
+  Save { bests: @bests, kept: Frozen.of(Kept { cup: @cup, stage }) }
+}
+
+// What C does.
+pub fn App.continue_kept(edit self) {
+  if @phase is not :title or @choice is not none { return }
+  kept = @kept.take() else return
+  @cup = kept.cup
+  @ghost = @bests.by_seed.get(@cup.seed)
+  @phase = match kept.stage {
+    :start_line => :ready
+    :race => :paused
+    :line_up => :line_up
+  }
+}
+
+spec fn App.after_pause(self) -> App {
+  var after = self
+  after.pause()
+  after
+}
+
+spec fn App.after_continuing(self) -> App {
+  var after = self
+  after.continue_kept()
+  after
+}
+
+// A cup that's left and continued is just as if it had been paused, whatever the new game's seed.
+pub proof fn leaving_is_only_a_pause(left: App, seed: Int) {
+  require left.has_started() and not left.is_cup_over()
+
+  claim App.new(seed, left.save()).after_continuing() == left.after_pause()
 }
 
 pub fn App.is_at_last_line_up(self) -> Bool { @phase is :line_up and @cup.is_over() }
@@ -98,7 +161,7 @@ pub fn App.go_on(edit self) {
 
   match @phase {
     :title => @phase = :ready
-    :ready | :paused => @phase = :racing
+    :ready | :paused => (@phase, @kept) = (:racing, none)
     :racing => {}
     :line_up if @cup.is_over() => @start_cup(@cup.seed +% 1)
     :line_up => {

@@ -1,8 +1,10 @@
 // The first screen, which says how to play.
 import extra/tui { Frame, Style }
+import ./cup { Cup }
 import ./pencil { Pencil }
 import ./picture
 import ./sprite
+import ./words
 
 const left = 4
 
@@ -40,7 +42,15 @@ pub fn draw(edit frame: Frame) {
   var row = 9
   for (key, lesson) in lessons {
     row += if key.is_empty() { 1 } else { 2 }
-    frame.put(left, row, key, Style { color: :yellow, bold: true })
-    frame.put(left + 7, row, lesson, Style {})
+    draw_key(edit frame, row, key, lesson)
   }
+}
+
+pub fn draw_offer(edit frame: Frame, kept: Cup) {
+  draw_key(edit frame, 21, "C", "Continue your cup: {words.seed_and_race(kept)}.")
+}
+
+fn draw_key(edit frame: Frame, row: Int, key: Str, lesson: Str) {
+  frame.put(left, row, key, Style { color: :yellow, bold: true })
+  frame.put(left + 7, row, lesson, Style {})
 }

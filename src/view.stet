@@ -8,6 +8,7 @@ import ./line_up
 import ./run { Move, Run }
 import ./title
 import ./track
+import ./words
 
 // The game is drawn at this size, in the middle of the terminal.
 const stage_columns = 80
@@ -56,6 +57,7 @@ fn handle_events(edit app: App, is_screen_behind: Bool) {
 
   if is_pressed(:char('b')) { app.toggle_list() }
   if is_pressed(:enter) { app.go_on() }
+  if is_pressed(:char('c')) { app.continue_kept() }
   if is_pressed(:char('r')) { app.race_again() }
   if is_pressed(:char('p')) {
     if app.phase is :paused { app.go_on() } else { app.pause() }
@@ -77,8 +79,17 @@ fn stage(app: App) -> Frame {
   var frame = Frame.new((stage_columns, stage_rows))
   match app.phase {
     _ if app.choice is some(row) => best_list.draw(edit frame, app.bests, row)
-    :title => title.draw(edit frame)
-    :ready => draw_race(edit frame, app, "Press Enter to start")
+    :title => {
+      title.draw(edit frame)
+      if app.kept is some(kept) { title.draw_offer(edit frame, kept.cup) }
+    }
+    :ready => {
+      draw_race(edit frame, app, "Press Enter to start")
+      if app.kept is some(kept) {
+        warning = "Starting replaces your kept cup ({words.seed_and_race(kept.cup)})"
+        draw_banner(edit frame, track_top + 1, warning)
+      }
+    }
     :racing => draw_race(edit frame, app, stop_notice(app.cup.player()))
     :paused => draw_race(edit frame, app, "Paused. Press Enter to go on")
     :line_up => draw_line_up(edit frame, app)
@@ -98,10 +109,12 @@ fn draw_race(edit frame: Frame, app: App, banner: Str?) {
     dashboard.draw_difference(edit frame, gauges_top, difference)
   }
 
-  if banner is some(text) {
-    left = (stage_columns - text.char_count()) / 2 - 1
-    frame.put(left, track_top, " {text} ", Style { bold: true, reverse: true })
-  }
+  if banner is some(text) { draw_banner(edit frame, track_top, text) }
+}
+
+fn draw_banner(edit frame: Frame, row: Int, text: Str) {
+  left = (stage_columns - text.char_count()) / 2 - 1
+  frame.put(left, row, " {text} ", Style { bold: true, reverse: true })
 }
 
 fn draw_line_up(edit frame: Frame, app: App) {

@@ -3,8 +3,8 @@ import ./cup { Cup }
 import ./drawing
 import ./picture { Paint }
 import ./rival { Rival }
+import ./save { Save }
 import ./screenshot { Screenshot }
-import ./words
 
 // The view on a screen with no terminal.
 type Game { app: App, session: ui.Session }
@@ -338,7 +338,7 @@ test "the list goes by total and then by seed, scrolls, and starts a cup on the 
   // Each pair of seeds ties, and the higher pairs are quicker.
   var bests = Bests.new()
   for seed in reverse 0..30 { _ = bests.offer(made_up_best(seed, 1m * (20 - seed / 2))) }
-  var game = Game { ..Game.at_title(), app: App.new(99, bests) }
+  var game = Game { ..Game.at_title(), app: App.new(99, Save { bests }) }
   game.press("b{up}")
   for row in 0..30 {
     seed = 28 - row / 2 * 2 + row % 2
@@ -356,7 +356,7 @@ test "the list goes by total and then by seed, scrolls, and starts a cup on the 
 test "the longest seed fits in the list" {
   var bests = Bests.new()
   _ = bests.offer(made_up_best(Int.min_value(), 1000m))
-  var game = Game { ..Game.at_title(), app: App.new(1, bests) }
+  var game = Game { ..Game.at_title(), app: App.new(1, Save { bests }) }
   game.press("b")
   expect game.row(3) == "> -9223372036854775808 1000:00.00 0 170 mm 1"
 }
@@ -365,7 +365,7 @@ test "the longest seed fits in the list" {
 fn Game.with_best(style: Rival?, seed: Int = 1) -> Game {
   var bests = Bests.new()
   _ = bests.offer(Best.of(finished_cup(1, style)))
-  var game = Game { ..Game.at_title(), app: App.new(seed, bests) }
+  var game = Game { ..Game.at_title(), app: App.new(seed, Save { bests }) }
   game.press("\r")
   game
 }
@@ -488,4 +488,61 @@ test "a new best is compared with the one that it beat, and is the next cup's gh
   }
 
   expect game.row(1).ends_with("cup +154.12") and not game.row(0).contains("New best")
+}
+
+// The title of a new game with this seed, after leaving this one.
+fn Game.run_again(self, seed: Int) -> Game {
+  Game { ..Game.at_title(), app: App.new(seed, @app.save()) }
+}
+
+test "C returns to the start line, the line-up or the race, paused, with the ghost" {
+  var game = Game.with_best(:dash)
+  game.press("\r ")
+  game.wait(800ms)
+  race = match each("mid-snap", "line-up", "start line") {
+    "mid-snap" => 1
+    place => {
+      game.race()
+      if place == "start line" { game.press("\rs{right} ") }
+      if place == "start line" { 2 } else { 1 }
+    }
+  }
+
+  var back = game.run_again(9)
+  expect back.row(21) == "C Continue your cup: seed 1, race {race}."
+
+  back.press(each("c", "C"))
+  game.press("p")
+  expect back.app == game.app
+    and back.frame().runs() == game.frame().runs()
+    and back.app.ghost is not none
+}
+
+test "C isn't offered with no cup, an unstarted one or a finished one" {
+  var game = Game.new()
+  if each(false, true) {
+    game.race_cup(none)
+    game.press(each("", "b", "\r", "r"))
+  }
+
+  var back = game.run_again(1)
+  before = back.app
+  back.press("c")
+  expect not back.screen().contains("Continue") and back.app == before
+  expect back.app.bests == game.app.bests
+}
+
+test "a new cup warns at its start line, and replaces the kept one only when it starts" {
+  var game = Game.with_best(none, 2)
+  game.race()
+  expect game.screen().contains("= 2:21.10")
+
+  var other = game.run_again(5)
+  (keys, seed) = each(("\r", 5), ("bc\r", 1))
+  other.press("{keys}c{right} s")
+  expect other.screen().contains(" Starting replaces your kept cup (seed 2, race 1) ")
+  expect other.app.cup.seed == seed and other.app.save() == game.app.save()
+
+  other.press("\r")
+  expect other.app.save().kept?.cup.seed == seed and not other.screen().contains("replaces")
 }

@@ -32,3 +32,5 @@ test difference {
 pub fn race_title(cup: Cup) -> Text {
   "Race {Int(cup.course) + 1} of {Course.all.size}: {cup.course.title}"
 }
+
+pub fn seed_and_race(cup: Cup) -> Text { "seed {cup.seed}, race {Int(cup.course) + 1}" }
