@@ -1,4 +1,5 @@
 // The player's best finished cup on each seed.
+import bytes { Bytes }
 import ./cup { Cup }
 import ./pencil { Length }
 import ./trace { Trace }
@@ -37,6 +38,8 @@ spec fn Best.beats(self, other: Best) -> Bool {
 pub type Bests { pub readonly by_seed: Map<Int, Frozen<Best>> = Map() }
   claim every seed, best in @by_seed { best.seed == seed }
   claim every method { @keeps(old self) }
+
+pub Bests is Bytes
 
 // No best has been lost, or replaced by anything but a better cup on its seed.
 pub spec fn Bests.keeps(self, before: Bests) -> Bool {

@@ -1,4 +1,5 @@
 // A cup: four pencils race each course in turn, and keep their length and wear between races.
+import bytes { Bytes }
 import ./lane { Course, Lane }
 import ./pencil { Pencil }
 import ./rival { Rival }
@@ -51,6 +52,8 @@ pub type Cup {
   }
   claim every method except [start_next_race] { @earlier_traces == old @earlier_traces }
   claim every method { @seed == old @seed }
+
+pub Cup is Bytes
 
 pub fn Cup.new(seed: Int) -> Cup {
   claim result.seed == seed and result.course == :doodle

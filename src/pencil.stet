@@ -1,4 +1,5 @@
 // A pencil: its length, its tip, and the strain that pressing hard puts on a fine point.
+import bytes { Bytes }
 import ./tip { Tip, Turns, Width, face_width, is_worn_by }
 
 // Lengths are in millimeters.
@@ -24,6 +25,8 @@ pub type Pencil {
 }
   // A pencil never gets longer.
   claim every method { @length <= old @length }
+
+pub Pencil is Bytes
 
 pub fn Pencil.new() -> Pencil { Pencil {} }
 

@@ -1,4 +1,5 @@
 // One pencil's run down one lane. The player and the rivals all race through `act` and `tick`.
+import bytes { Bytes }
 import ./lane { Lane, Span, covers, sheet_rows, start_column, start_row }
 import ./pencil { Pencil, Pressure }
 import ./sheet { Sheet }
@@ -70,6 +71,8 @@ pub type Run {
   claim every pub method {
     if (old self).is_finished() { self == old self }
   }
+
+pub Run is Bytes
 
 spec fn is_stroke(before: Sheet, after: Sheet, worn: tip.Tip, column: Int, row: Int) -> Bool {
   after.cells.size == before.cells.size and every at in 0..after.cells.size {

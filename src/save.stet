@@ -1,4 +1,6 @@
-// What the game remembers from one run to the next.
+// What the game remembers from one run to the next, and its bytes.
+import bytes { Bytes }
+import crc
 import ./bests { Bests }
 import ./cup { Cup }
 
@@ -9,3 +11,31 @@ pub data Kept { cup: Cup, stage: Stage }
   where stage is not :line_up or (cup.is_race_over() and cup.course is not :fine_print)
 
 pub data Save { bests: Bests = Bests.new(), kept: Frozen<Kept>? = none }
+
+Save is Bytes { is_saved = true }
+
+// The bytes are this label, a checksum of the body, and then the body.
+const label = "Down to the Stub\n"
+pub const header_size = label.size + 4
+
+pub type Unusable = damaged | foreign
+
+pub fn encode(saved: Save) -> List<u8> {
+  claim decode(result) returns back and back == saved
+
+  body = bytes.encode(saved)
+  concat([label, crc.crc32(0, body).le_bytes(), body])
+}
+
+pub fn decode(contents: [u8]) -> Save {
+  has_label = contents.starts_with(label)
+  is_intact = contents.size > header_size
+    and contents.le32(label.size) == crc.crc32(0, contents[header_size..])
+  if has_label and is_intact {
+    return bytes.try_decode<Save>(contents[header_size..]) else fail Unusable.foreign
+  }
+
+  // The damage may be in the label, or may have cut it short.
+  if has_label or is_intact or label.bytes.starts_with(contents) { fail Unusable.damaged }
+  fail Unusable.foreign
+}

@@ -1,4 +1,5 @@
 // One pencil's sheet of paper, with the lane printed on it, the marks made so far and their faults.
+import bytes { Bytes }
 import ./lane { Lane, Row, Span, covers, sheet_rows }
 
 // From faintest to darkest.
@@ -22,6 +23,8 @@ pub type Sheet {
   }
   // Every marked cell outside the lane is one fault, however often it was marked.
   claim @faults == @cells.count(cell => cell.is_outside and cell.ink != :blank)
+
+pub Sheet is Bytes
 
 pub fn Sheet.new(take lane: Lane) -> Sheet {
   claim result.lane == lane and result.cells.all(cell => cell.ink == :blank)

@@ -1,4 +1,5 @@
 // What's remembered of one race, so that it can be shown again: where the tip was, and its times.
+import bytes { Bytes }
 import ./lane { start_column, start_row }
 import ./run { Run, fault_time, tick_time }
 
@@ -15,6 +16,8 @@ pub type Trace {
   arrivals: List<Int> = [],                  // when each column after the start was reached
   turns: List<Turn> = [],
 }
+
+pub Trace is Bytes
 
 pub fn Trace.new(earlier: Duration) -> Trace { Trace { earlier } }
 

@@ -1,0 +1,46 @@
+import ./bests { Best, finished_cup, made_up_best }
+
+// It has a best, and a cup that was left in the middle of a snap.
+pub fn sample_save() -> Save {
+  var bests = Bests.new(), cup = Cup.new(2)
+  _ = bests.offer(Best.of(finished_cup(1, :dash)))
+  cup.act(:change_pressure)
+  for _ in 0..40 { cup.tick() }
+  Save { bests, kept: Frozen.of(Kept { cup, stage: :race }) }
+}
+
+fn small_save() -> List<u8> {
+  var bests = Bests.new()
+  _ = bests.offer(made_up_best(1, 1m))
+  encode(Save { bests })
+}
+
+test "a save reads back as it was" {
+  saved = each(Save {}, sample_save())
+  expect decode(encode(saved)) == saved
+}
+
+test "a save that's cut short anywhere is damaged" {
+  contents = small_save()
+  for size in 0..contents.size { expect decode(contents[..size]) fails :damaged }
+}
+
+test "a save with any one byte changed or added is damaged" {
+  contents = small_save()
+  for flipped in 1..=255 {
+    expect decode(contents + [u8(flipped)]) fails :damaged
+    for at in 0..contents.size {
+      var changed = copy contents
+      changed[at] ^= u8(flipped)
+      expect decode(changed) fails :damaged
+    }
+  }
+}
+
+test "other files aren't this game's" {
+  expect decode(each("hello", "hello\n", "hello\n".repeat(99))) fails :foreign
+}
+
+test "an intact body that isn't a save is refused" {
+  expect decode(concat([label, crc.crc32(0, "hello").le_bytes(), "hello"])) fails :foreign
+}
