@@ -1,21 +1,24 @@
-// stub [--seed N]
+// stub [--seed N] [--save PATH]
 //
 // Runs the game on the terminal until the player quits.
 import cli
 import io
 import screen_io { ScreenIo }
+import settings
 import terminal
 import extra/term_ui as ui
 import ./app { App }
 import ./output { Output }
+import ./save_file { SaveFile }
 import ./view
 
 // Down to the Stub: race a pencil through narrowing lanes.
 data Options {
-  seed: Int?,  // race the lanes that this number gives, and not random ones
+  seed: Int?,       // race the lanes that this number gives, and not random ones
+  save: cli.File?,  // keep cups in this file, and not in ~/.local/share/stub/save
 }
 
-Options is cli.Cli { seed as "--seed N" }
+Options is cli.Cli { seed as "--seed N", save as "--save PATH" }
 
 // Random seeds are kept short, so that a player can note one down.
 const seed_count = 100_000
@@ -33,19 +36,24 @@ fn run_view(edit app: App) -> ui.Ending {
 }
 
 // Takes over the terminal, runs the view until it ends, and then puts the terminal back.
-fn run_on_screen(edit app: App) -> ui.Ending {
-  (ending, received) =
-    terminal.full_screen(time_to_stop, screen => with ScreenIo = screen.io() { run_view(edit app) })
+fn run_on_screen(edit app: App, edit file: SaveFile) -> ui.Ending {
+  (ending, received) = terminal.full_screen(time_to_stop, screen => with ScreenIo = screen.io() {
+    how = run_view(edit app)
+
+    // This doesn't wait for the terminal to be put back, since that may be stuck or gone.
+    as_cleanup(() => file.write(app.save()))
+    how
+  })
 
   // If a signal stopped the program, it exits by that signal once main has returned.
   if received is some(signal) { Signals.exit_with_signal(signal) }
   ending
 }
 
-fn main() -> u8 {
-  options = cli.read<Options>("stub") catch e { return cli.report(e) }
-  var app = App.new(options.seed else Random.below(seed_count))
-  ending = run_on_screen(edit app) catch e {
+// Returns the exit code.
+fn play(seed: Int, edit file: SaveFile) -> u8 {
+  var app = App.new(seed, file.saved)
+  ending = run_on_screen(edit app, edit file) catch e {
     return io.report(1, "stub: can't use the terminal: {e}")
   }
 
@@ -53,4 +61,21 @@ fn main() -> u8 {
     :quit => 0
     :interrupted => 130  // as a shell reports Ctrl-C
   }
+}
+
+pub fn main() -> u8 {
+  options = cli.read<Options>("stub") catch e { return cli.report(e) }
+  path = options.save?.path()
+    else settings.path("HOME/.local/share/stub/save")
+    else return io.report(1, "stub: HOME isn't set, so say where to save with --save PATH")
+  var file = save_file.open(path) catch e {
+    return match e {
+      save_file.Refusal(refusal) => io.report(1, "stub: {path} {refusal.message}")
+      io.Error(failure) => io.report(1, "stub: the save can't be read: {failure}")
+    }
+  }
+
+  exit_code = play(options.seed else Random.below(seed_count), edit file)
+  if file.failure is some(failure) { Log.line("stub: the cup wasn't saved: {failure}") }
+  exit_code
 }

@@ -1,11 +1,12 @@
 // These tests run the real main on a fake terminal. Time is simulated, so waiting takes no time.
 import sockets { FakeSignals }
-import system { FakeEnv, FakeLog, FakeStdin, FakeStdout }
+import system { FakeDisk, FakeEnv, FakeLog, FakeStdin, FakeStdout }
 import tasks
 import unix { FakeTerminal }
 import extra/tui
 
-with Env = FakeEnv.new(),
+with Env = FakeEnv { vars: Map.of_pairs([("HOME", "/home/ada")]) },
+  Fs, Disk, FileInfo, FileControl = FakeDisk.new(),
   Log = FakeLog.new(),
   Signals = FakeSignals.new(),
   Stdin = FakeStdin { input: [], stays_open: true },
@@ -157,4 +158,28 @@ test "however the terminal stalls, the player is shown every tick of the race" (
   clocks = clocks_shown()
   expect clocks.size >= 10 and clocks[0] <= 20ms
   for at in 1..clocks.size { expect clocks[at] == clocks[at - 1] + 20ms }
+}
+
+test "the save is under the home folder, unless --save names another" {
+  run_as_written()
+  (arguments, path) =
+    each<(List<Text>, Path)>(([], "/home/ada/.local/share/stub/save"), (["--save", "mine"], "mine"))
+  Env.arguments = arguments
+  Stdin.after(1s, "\r\rq")
+  expect main() == 0 and io.exists(path)
+}
+
+test "with no home folder, it asks for --save" {
+  Env.vars = Map()
+  expect main() == 1 and Log.lines.any(line => line.contains("--save"))
+}
+
+test "a cup is kept when the input ends" {
+  run_as_written()
+  Env.arguments = ["--save", "save"]
+  Stdin.input = copy "\r\r".bytes
+  Stdin.stays_open = false
+  _ = main()
+  file = save_file.open("save")
+  expect file.saved.kept?.stage == :race
 }

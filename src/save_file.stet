@@ -1,0 +1,81 @@
+// The file that holds the save. One game uses it at a time, and it's only ever replaced whole.
+import io
+import system { Disk }
+import ./save { Save }
+
+pub table Refusal | message: LogLine {
+  damaged         | "is damaged"
+  foreign         | "isn't this game's save"
+  in_use          | "is in use by another game"
+}
+
+pub type SaveFile {
+  pub readonly path: Path,
+  pub readonly saved: Save,                // what was read, or else the last save that worked
+  pub readonly failure: io.Error? = none,  // why the last save failed, if it did
+  lock: io.Lock?,
+  // The headers that the file may have if nothing else has replaced it. There can be several,
+  // because a save that fails may still have taken its place.
+  headers: List<List<u8>>,
+}
+
+pub fn open(path: Path) -> SaveFile {
+  // It's read before the lock too, so that no lock file is left beside someone else's file.
+  _ = read_save(path)
+  lock = try_lock(path) catch io.Error(_) { fail Refusal.in_use }
+  (saved, header) = read_save(path) else return SaveFile { path, saved: Save {}, lock, headers: [] }
+  SaveFile { path, saved, lock, headers: [header] }
+}
+
+// Returns the save and its header, or none if there's no file yet.
+fn read_save(path: Path) -> (Save, List<u8>)? {
+  stat = try io.stat(path)
+  if stat.kind is not :file { fail Refusal.foreign }
+  contents = io.read(path)
+  saved = save.decode(contents) catch e {
+    fail if e is :damaged { Refusal.damaged } else { Refusal.foreign }
+  }
+
+  (saved, header_of(contents))
+}
+
+fn header_of(contents: [u8]) -> List<u8> { copy contents.first_items(save.header_size) }
+
+// Fails only if another game has the lock. It's none if there can't be one, as on a read-only disk.
+fn try_lock(path: Path) -> io.Lock? {
+  // Each save is a new file, so the lock is one beside it. That goes by where a link leads.
+  target = if Disk.save_target(path) is :other(linked) { system.any_path(linked) } else { path }
+  {
+    if target.parent() is some(folder) and not io.exists(folder) { io.make_folders(folder) }
+    io.lock("{target}.lock", 0s)
+  } catch e {
+    if e.reason is :busy { fail e }
+    none
+  }
+}
+
+// Saves this, unless it's there already. `failure` then says how that went.
+pub fn SaveFile.write(edit self, saved: Save) {
+  if @failure is none and saved == @saved { return }
+  @replace_with(save.encode(saved)) catch e {
+    @failure = e
+    return
+  }
+
+  (@saved, @failure) = (saved, none)
+}
+
+fn SaveFile.replace_with(edit self, contents: [u8]) {
+  if @lock is none { @lock = try_lock(@path) }
+  @headers.push(header_of(contents))
+  io.update(@path, found => {
+    // If the lock was missing or removed, another game may have saved bests that aren't known here.
+    if found is some(theirs) and not @headers.has(header_of(theirs)) {
+      fail io.error(@path, :changed)
+    }
+
+    copy contents
+  })
+
+  @headers = [header_of(contents)]
+}

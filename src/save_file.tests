@@ -1,0 +1,97 @@
+import file_details
+import system { FakeDisk }
+import ./bests { Bests, made_up_best }
+
+with Fs, Disk, FileInfo, FileControl = FakeDisk.new()
+
+// It has a best on each of this many seeds.
+fn with_bests(count: Int) -> Save {
+  var bests = Bests.new()
+  for seed in 0..count { _ = bests.offer(made_up_best(seed, 1m)) }
+  Save { bests }
+}
+
+fn write_bests(path: Path, count: Int) {
+  var file = open(path)
+  file.write(with_bests(count))
+  expect file.failure is none
+}
+
+fn on_disk(path: Path) -> Save { save.decode(io.read(path)) }
+
+test "with no file, nothing is kept, and the first save makes it and its folders" {
+  expect open("new/folder/save").saved == Save {} and not io.exists("new/folder/save")
+  write_bests("new/folder/save", 2)
+  expect open("new/folder/save").saved == with_bests(2)
+}
+
+test "a damaged save or another program's file is refused, and nothing is touched" {
+  whole = save.encode(with_bests(2))
+  io.save("half", whole[..whole.size / 2])
+  io.save("hello", "hello")
+  before = Fs.files
+  expect open("half") fails Refusal.damaged
+  expect open("hello") fails Refusal.foreign
+  expect Fs.files == before
+}
+
+test "a folder isn't a save" {
+  io.make_folders("save")
+  expect open("save") fails Refusal.foreign
+}
+
+test "a save is in use, by any name, until its game ends" {
+  file_details.make_symlink("save", "link")
+  var first = open(each<Path>("save", "link"))
+  if each(false, true) { first.write(with_bests(1)) }
+  expect open(each<Path>("save", "./save", "link")) fails Refusal.in_use
+  write_bests("other", 3)
+
+  saved = first.saved
+  _ = take first
+  expect open("save").saved == saved
+}
+
+test "whichever step of a save fails, the file is whole, and the next save works" {
+  write_bests("save", 1)
+  var file = open("save")
+  Fs.failing_changes = [each(0..8)]
+  file.write(with_bests(2))
+  expect on_disk("save") == with_bests(2)
+    or (file.failure is not none and on_disk("save") == with_bests(1))
+
+  Fs.failing_changes = []
+  file.write(with_bests(3))
+  expect file.failure is none and on_disk("save") == with_bests(3)
+}
+
+test "a power cut at any step of a save loses no best" {
+  write_bests("save", 1)
+  var file = open("save")
+  Disk.power_loss_after = each(0..8)
+  file.write(with_bests(2))
+  has_worked = file.failure is none
+  _ = take file
+  Disk.restart(each(0..10))
+  save_file = open("save")
+  found = save_file.saved
+  expect found == with_bests(2) or (found == with_bests(1) and not has_worked)
+}
+
+test "a game that had no lock never overwrites another's bests" {
+  Fs.denied = ["save.lock"]
+  var unlocked = open("save")
+  Fs.denied = []
+
+  var other = open("save")
+  other.write(with_bests(2))
+  reason: system.FsError = if each(false, true) {
+    :busy
+  } else {
+    _ = take other
+    :changed
+  }
+
+  unlocked.write(with_bests(1))
+  expect unlocked.failure?.reason == reason and on_disk("save") == with_bests(2)
+}
