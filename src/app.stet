@@ -1,6 +1,7 @@
 // Which screen is showing, and how the player gets from one to the next.
 import ./bests { Best, Bests }
 import ./cup { Cup }
+import ./lane { Course }
 import ./run { Move }
 import ./save { Kept, Save, Stage }
 import ./trace { Trace }
@@ -67,6 +68,15 @@ pub fn App.save(self) -> Save {
   }
 
   Save { bests: @bests, kept: Frozen.of(Kept { cup: @cup, stage }) }
+}
+
+// The game is saved whenever this changes.
+pub data Milestone { course: Course, length: Int, is_line_up: Bool }
+
+pub fn App.milestone(self) -> Milestone? {
+  if not @has_started() { return none }
+  length = @cup.player().pencil.length
+  Milestone { course: @cup.course, length, is_line_up: @phase is :line_up }
 }
 
 // What C does.

@@ -50,10 +50,10 @@ fn draw_field(edit frame: Frame, cup: Cup, ghost: Spot?) {
 }
 
 // Takes six rows.
-pub fn draw_gauges(edit frame: Frame, top: Int, run: Run) {
+pub fn draw_gauges(edit frame: Frame, top: Int, run: Run, is_saving: Bool = false) {
   picture.draw(edit frame, (0, top), 14, 6, (x, y) => tip_paint(run.pencil.tip, x, y))
   draw_faces(edit frame, 16, top + 1, run)
-  draw_readings(edit frame, 48, top + 1, run)
+  draw_readings(edit frame, 48, top + 1, run, is_saving)
 }
 
 // This goes in the gauges' first row, above the other readings.
@@ -107,14 +107,14 @@ fn draw_faces(edit frame: Frame, left: Int, top: Int, run: Run) {
   frame.put(left + 7, top + 4, "on ▲ paper", muted)
 }
 
-fn draw_readings(edit frame: Frame, left: Int, top: Int, run: Run) {
+fn draw_readings(edit frame: Frame, left: Int, top: Int, run: Run, is_saving: Bool) {
   held = run.pencil
   readings = [
     ("Gap", gap_reading(run)),
     ("Line", line_reading(run)),
     ("Pressure", if run.pressure is :hard { ("HARD", strong) } else { ("light", plain) }),
     ("Strain", strain_reading(held)),
-    ("Pencil", length_reading(held)),
+    ("Pencil", if is_saving { ("saving…", muted) } else { length_reading(held) }),
   ]
   for row, (label, (text, style)) in readings {
     frame.put(left, top + row, label, muted)

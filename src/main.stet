@@ -5,11 +5,13 @@ import cli
 import io
 import screen_io { ScreenIo }
 import settings
+import tasks
 import terminal
 import extra/term_ui as ui
 import ./app { App }
 import ./output { Output }
 import ./save_file { SaveFile }
+import ./saver { Saves }
 import ./view
 
 // Down to the Stub: race a pencil through narrowing lanes.
@@ -27,22 +29,38 @@ const seed_count = 100_000
 const time_to_stop = 5s
 
 fn run_view(edit app: App) -> ui.Ending {
-  options = ui.Options { uses_mouse: false }
+  options = ui.Options { uses_mouse: false, redraw_on: saver.changed }
   with Output = output.Backlog.new(), ScreenIo = output.Watcher {} {
     ui.run(edit app, options, (edit draft, edit provider) => with ui.View = edit provider {
-      view.show(edit draft, is_screen_behind: Output.is_behind())
+      saving = saver.keep_up(draft)
+      view.show(edit draft, is_screen_behind: Output.is_behind(), saving: saving)
     })
   }
 }
 
-// Takes over the terminal, runs the view until it ends, and then puts the terminal back.
-fn run_on_screen(edit app: App, edit file: SaveFile) -> ui.Ending {
-  (ending, received) = terminal.full_screen(time_to_stop, screen => with ScreenIo = screen.io() {
-    how = run_view(edit app)
+// Runs the view while another task writes its saves, and then saves once more.
+fn run_and_save(seed: Int, edit file: SaveFile) -> ui.Ending {
+  start = App.new(seed, file.saved)
+  (_, (ending, last)) = with Saves = saver.Outbox.new() {
+    tasks.race(
+      () => saver.write_requests(edit file),
+      () => {
+        var app = copy start
+        how = run_view(edit app)
+        (how, app.save())
+      },
+    )
+  }
 
-    // This doesn't wait for the terminal to be put back, since that may be stuck or gone.
-    as_cleanup(() => file.write(app.save()))
-    how
+  // This doesn't wait for the terminal to be put back, since that may be stuck or gone.
+  as_cleanup(() => file.write(last))
+  ending
+}
+
+// Takes over the terminal, runs the view until it ends, and then puts the terminal back.
+fn run_on_screen(seed: Int, edit file: SaveFile) -> ui.Ending {
+  (ending, received) = terminal.full_screen(time_to_stop, screen => with ScreenIo = screen.io() {
+    run_and_save(seed, edit file)
   })
 
   // If a signal stopped the program, it exits by that signal once main has returned.
@@ -52,8 +70,7 @@ fn run_on_screen(edit app: App, edit file: SaveFile) -> ui.Ending {
 
 // Returns the exit code.
 fn play(seed: Int, edit file: SaveFile) -> u8 {
-  var app = App.new(seed, file.saved)
-  ending = run_on_screen(edit app, edit file) catch e {
+  ending = run_on_screen(seed, edit file) catch e {
     return io.report(1, "stub: can't use the terminal: {e}")
   }
 

@@ -1,8 +1,11 @@
 // These tests run whole games, one after another or at once, on a simulated machine.
 import extra/tui
 import server/scenarios {
-  HostProcess, becomes_true, read_file_bytes, start_command, wait, write_file,
+  HostProcess, power_loss, read_file_bytes, set_disk_fault, start_command, wait, write_file,
 }
+import ./app { App }
+import ./bests { Bests, made_up_best }
+import ./lane { Course }
 import ./main as program
 import ./save { Save, sample_save }
 
@@ -12,10 +15,22 @@ fn screen(game: HostProcess) -> Text {
   pane.frame(0).text()
 }
 
-// Types the keys, and waits for the screen to show the text.
+// Types the keys, and returns within 5 ms of the screen's showing the text.
 fn press(game: HostProcess, keys: Str, expected: Str) {
   game.type_text(keys)
-  expect becomes_true(2s, () => screen(game).contains(expected))
+  var pane = tui.Pane.new(80, 24, 0), shown = 0
+  for _ in 0..400 {
+    output = game.terminal_output()
+    if output.size > shown {
+      _ = pane.push(output.bytes[shown..])
+      shown = output.size
+      if pane.frame(0).text().contains(expected) { return }
+    }
+
+    wait(5ms)
+  }
+
+  expect screen(game).contains(expected)
 }
 
 fn start_game(arguments: Str) -> HostProcess {
@@ -82,5 +97,106 @@ test "a save that's damaged, foreign or in use is refused by name, and left as i
     press(other, "\r\r", "0:00.")
     for game in [first, other] { quit(game) }
     expect read_file_bytes("whole") == contents and read_file_bytes("other") is not none
+  })
+}
+
+test "a game that's killed as soon as it shows a shorter pencil gives no length back"
+    with scenarios {
+  disk = each(scenarios.DiskFault.ok, :slow(100ms))
+  (keys, shown, length) =
+    each((" ", "SNAP!", 165), (" ", "165 mm", 165), ("\x1b[As", "Sharpening", 155))
+  scenarios.run(program.main, autostart: false, () => {
+    first = start_game("--seed 1 --save save")
+    set_disk_fault(disk)
+    press(first, "\r\r{keys}", shown)
+    first.signal(:kill)
+
+    second = start_game("--save save")
+    press(second, "c", "Paused")
+    expect screen(second).contains("{length} mm")
+    quit(second)
+  })
+}
+
+// A save with bests on seeds 7 and 8, whose cup on seed 1 is a few ticks from this race's finish.
+fn near_finish(course: Course) -> List<u8> {
+  var bests = Bests.new()
+  for seed in [7, 8] { _ = bests.offer(made_up_best(seed, 20m)) }
+  var app = App.new(1, Save { bests })
+  loop {
+    run = app.cup.player()
+    if app.cup.course == course and run.column == run.sheet.lane.finish_column() - 1 { break }
+    if app.phase is :racing { app.tick() } else { app.go_on() }
+  }
+
+  save.encode(app.save())
+}
+
+fn on_disk() -> Save {
+  save.decode(read_file_bytes("save") else panic("there's no save"))
+}
+
+test "a line-up is saved before it shows, and so is a new best" with scenarios {
+  course = each(Course.doodle, :fine_print)
+  scenarios.run(program.main, autostart: false, () => {
+    write_file("save", near_finish(course))
+    game = start_game("--save save")
+    set_disk_fault(:slow(300ms))
+    press(game, "c\r", "Cup   1.")
+    power_loss()
+    if course is :doodle {
+      expect on_disk().kept?.stage == :line_up
+    } else {
+      expect on_disk().kept is none and on_disk().bests.by_seed.get(1)?.total() == 1080900ms
+    }
+  })
+}
+
+test "if saving fails, play goes on, and the screen says so until a save works" with scenarios {
+  is_mended = each(false, true)
+  scenarios.run(program.main, autostart: false, () => {
+    write_file("save", near_finish(:doodle))
+    before = on_disk()
+    game = start_game("--save save")
+    set_disk_fault(:full)
+    press(game, "c\r", "Cup   1.")
+    expect screen(game).lines()[0].words().list().join(" ")
+      == "Race 1 of 5: The Doodle The cup wasn't saved Miser leads the cup"
+
+    press(game, "\r\r", "0:00.")
+    wait(300ms)
+    expect screen(game).contains("The cup wasn't saved") and not screen(game).contains("0:00.00")
+    if is_mended {
+      set_disk_fault(:ok)
+      press(game, "s", "Sharpening")
+      expect not screen(game).contains("wasn't saved")
+    }
+
+    quit(game)
+    expect game.terminal_output().contains("stub: the cup wasn't saved") == not is_mended
+    expect on_disk().bests == before.bests and (on_disk() == before) == not is_mended
+  })
+}
+
+test "no best is lost, whenever the game is killed or its disk fails" with scenarios {
+  set_time_limit(120s)
+  contents = near_finish(:fine_print)
+  scenarios.run(program.main, autostart: false, () => {
+    write_file("save", contents)
+    simulate(() => {
+      game = start_command("--save save", has_terminal: true)
+      for keys in ["c\r", "r\r", "q"] {
+        game.type_text(keys)
+        wait(150ms)
+      }
+
+      _ = game.wait_for_exit(5s)
+      game.signal(:kill)
+    })
+
+    // The cup is either still to be finished, or else it's a best.
+    found = on_disk()
+    expect [7, 8].all(seed => found.bests.by_seed.get(seed)?.total() == 20m)
+    expect found.bests.by_seed.has(1) != (found.kept?.cup.course == :fine_print)
   })
 }

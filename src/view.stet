@@ -6,6 +6,7 @@ import ./best_list
 import ./dashboard
 import ./line_up
 import ./run { Move, Run }
+import ./saver { Status }
 import ./title
 import ./track
 import ./words
@@ -27,7 +28,7 @@ const move_keys: List<(Key, Move)> = [
 ]
 
 // This runs again after every key or timer, so change the state only inside a handler.
-pub fn show(edit app: App, is_screen_behind: Bool) {
+pub fn show(edit app: App, is_screen_behind: Bool, saving: Status = Status {}) {
   if is_pressed(:char('q')) { ui.quit() }
   ui.with_size((columns, rows) => {
     if columns < stage_columns or rows < stage_rows {
@@ -40,7 +41,7 @@ pub fn show(edit app: App, is_screen_behind: Bool) {
 
     handle_events(edit app, is_screen_behind)
     ui.canvas((edit frame) => {
-      frame.put_frame((columns - stage_columns) / 2, (rows - stage_rows) / 2, stage(app))
+      frame.put_frame((columns - stage_columns) / 2, (rows - stage_rows) / 2, stage(app, saving))
     })
   })
 }
@@ -75,7 +76,7 @@ fn is_pressed(key: Key) -> Bool {
     or (key is :char(letter) and letter is 'a'..='z' and ui.is_pressed(:char(letter.upper_ascii())))
 }
 
-fn stage(app: App) -> Frame {
+fn stage(app: App, saving: Status) -> Frame {
   var frame = Frame.new((stage_columns, stage_rows))
   match app.phase {
     _ if app.choice is some(row) => best_list.draw(edit frame, app.bests, row)
@@ -84,27 +85,34 @@ fn stage(app: App) -> Frame {
       if app.kept is some(kept) { title.draw_offer(edit frame, kept.cup) }
     }
     :ready => {
-      draw_race(edit frame, app, "Press Enter to start")
+      draw_race(edit frame, app, saving, "Press Enter to start")
       if app.kept is some(kept) {
         warning = "Starting replaces your kept cup ({words.seed_and_race(kept.cup)})"
         draw_banner(edit frame, track_top + 1, warning)
       }
     }
-    :racing => draw_race(edit frame, app, stop_notice(app.cup.player()))
-    :paused => draw_race(edit frame, app, "Paused. Press Enter to go on")
+    // A shorter pencil isn't announced until it's saved, so killing the game can't undo it.
+    :racing if saving.is_busy => draw_race(edit frame, app, saving, none)
+    :racing => draw_race(edit frame, app, saving, stop_notice(app.cup.player()))
+    :paused => draw_race(edit frame, app, saving, "Paused. Press Enter to go on")
     :line_up => draw_line_up(edit frame, app)
+  }
+
+  if saving.has_failed {
+    (left, row) = if app.phase is :title | :line_up { (39, 0) } else { (16, gauges_top) }
+    frame.put(left, row, "The cup wasn't saved", Style { color: :red, bold: true, reverse: true })
   }
 
   frame.put(0, stage_rows - 1, key_help(app), Style { dim: true })
   frame
 }
 
-fn draw_race(edit frame: Frame, app: App, banner: Str?) {
+fn draw_race(edit frame: Frame, app: App, saving: Status, banner: Str?) {
   cup = app.cup
   ghost_spot = app.ghost_trace().map(ghost => ghost.spot_at(cup.player().time))
   dashboard.draw_header(edit frame, cup, ghost_spot)
   track.draw(edit frame, track_top, cup, ghost_spot)
-  dashboard.draw_gauges(edit frame, gauges_top, cup.player())
+  dashboard.draw_gauges(edit frame, gauges_top, cup.player(), is_saving: saving.is_busy)
   if app.ghost_trace() is some(ghost) and cup.trace.gap_difference(ghost) is some(difference) {
     dashboard.draw_difference(edit frame, gauges_top, difference)
   }
