@@ -6,6 +6,11 @@ import net
 import settings
 import tasks
 import extra/tui
+import /src/bests { Best, Bests }
+import /src/cup { Cup }
+import /src/rival { Rival }
+import /src/save { Save }
+import /src/save_file
 
 // Plays the program's output on `screen`, which is a terminal emulator, until that shows `text`.
 fn wait_for(terminal: net.Conn, edit screen: tui.Pane, text: Str) {
@@ -15,7 +20,8 @@ fn wait_for(terminal: net.Conn, edit screen: tui.Pane, text: Str) {
   }
 }
 
-fn main() {
+// Starts a game, which has a second to show its title, and then passes it on.
+fn with_game<E>(play: fn(exec.Child, net.Conn, edit tui.Pane) fails E) {
   program = settings.program("PROGRAM") else panic("PROGRAM isn't set")
   options = exec.Start {
     input: :terminal,
@@ -26,18 +32,53 @@ fn main() {
     input_permit: exec.any_input(),
   }
 
+  started = Clock.monotonic()
+
   // To pass arguments, write "{program} ARG" in place of `program`.
   :started(child) = exec.start(program, options) else panic("it didn't start")
   terminal = Exec.stream(child, :input) else panic("it has no terminal")
   var screen = tui.Pane.new(80, 24, 0)
   wait_for(terminal, edit screen, "S T U B")
+  if Clock.monotonic() - started > 1s { panic("the title took over a second") }
+  play(child, terminal, edit screen)
+}
+
+// Each is a copy of one cup that was raced with plenty of steering.
+fn save_200_bests() {
+  var cup = Cup.new(1), bests = Bests.new()
+  while not cup.is_over() {
+    if cup.is_race_over() { cup.start_next_race() }
+    if Rival.prim.choose(cup.player()) is some(move) { cup.act(move) }
+    cup.tick()
+  }
+
+  for seed in 1..=200 { _ = bests.offer(Best { ..Best.of(cup), seed }) }
+  var file = save_file.open(".local/share/stub/save")
+  file.write(Save { bests })
+}
+
+fn kill_at_snap(child: exec.Child, terminal: net.Conn, edit screen: tui.Pane) {
   terminal.add("\r".bytes)
   wait_for(terminal, edit screen, "Press Enter to start")
   terminal.add("\r ".bytes)
   wait_for(terminal, edit screen, "SNAP!")
+  _ = exec.stop(child, :kill, 5s)
+}
+
+fn continue_and_quit(child: exec.Child, terminal: net.Conn, edit screen: tui.Pane) {
+  terminal.add("b".bytes)
+  wait_for(terminal, edit screen, "1 of 200")
+  terminal.add("bc".bytes)
+  wait_for(terminal, edit screen, "165 mm")
   terminal.add("q".bytes)
 
   // Read to the end, since it can't end while the terminal's buffer is full.
   while tasks.limit_waits(10s, () => terminal.next()) is not none {}
   if not exec.wait_for_end(child) is :exited(0) { panic("it didn't end cleanly") }
+}
+
+fn main() {
+  save_200_bests()
+  with_game(kill_at_snap)
+  with_game(continue_and_quit)
 }
