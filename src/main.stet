@@ -41,7 +41,7 @@ fn run_view(edit app: App) -> ui.Ending {
 // Runs the view while another task writes its saves, and then saves once more.
 fn run_and_save(seed: Int, edit file: SaveFile) -> ui.Ending {
   start = App.new(seed, file.saved)
-  (_, (ending, last)) = with Saves = saver.Outbox.new() {
+  (_, (ending, last)) = with Saves = saver.Outbox.new(file.saved) {
     tasks.race(
       () => saver.write_requests(edit file),
       () => {
@@ -52,7 +52,7 @@ fn run_and_save(seed: Int, edit file: SaveFile) -> ui.Ending {
     )
   }
 
-  // This doesn't wait for the terminal to be put back, since that may be stuck or gone.
+  // The view may have handled a key since its last pass.
   as_cleanup(() => file.write(last))
   ending
 }

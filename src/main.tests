@@ -4,6 +4,7 @@ import system { FakeDisk, FakeEnv, FakeLog, FakeStdin, FakeStdout }
 import tasks
 import unix { FakeTerminal }
 import extra/tui
+import ./save
 
 with Env = FakeEnv { vars: Map.of_pairs([("HOME", "/home/ada")]) },
   Fs, Disk, FileInfo, FileControl = FakeDisk.new(),
@@ -182,4 +183,34 @@ test "a cup is kept when the input ends" {
   _ = main()
   file = save_file.open("save")
   expect file.saved.kept?.stage == :race
+}
+
+// A terminal that stops partway through a frame. That write has to finish, even after a cancel.
+type Stuck { from: MonotonicTime, until: MonotonicTime }
+
+Stuck is Stdout {
+  forward write, flush
+
+  fn write_unbuffered(self, data: [u8], more_ms: Int) -> Stdout.write_unbuffered {
+    now = Clock.monotonic()
+    if @from <= now < @until { _ = tasks.uncanceled(1m, () => tasks.sleep(@until - now)) }
+    Stdout.write_unbuffered(data, more_ms)
+  }
+}
+
+test "a request to stop saves at once, even if the terminal has stopped taking output" {
+  run_as_written()
+  start = Clock.monotonic()
+  Env.arguments = ["--save", "save"]
+  Stdin.after(1s, "\r\r")
+  Signals.after(3s, :term)
+  (_, contents) = tasks.all(
+    () => with Stdout = Stuck { from: start + 2s, until: start + 6s } { main() },
+    () => {
+      _ = tasks.sleep(3100ms)
+      io.read("save")
+    },
+  )
+
+  expect save.decode(contents).kept?.cup.player().time is some(time) and 980ms <= time <= 1020ms
 }

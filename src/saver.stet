@@ -11,35 +11,44 @@ pub data Status { is_busy: Bool = false, has_failed: Bool = false }
 // Woken when a save is asked for, and when one ends.
 pub const changed = tasks.Notify.new()
 
-pub shared port Saves = Outbox { milestone, status, request, next, report }
+pub shared port Saves = Outbox { update, latest, status, next, report }
 
-// Only the latest save waits to be written, since it has all that an earlier one had.
-pub type Outbox { reached: Milestone? = none, waiting: Save? = none, state: Status = Status {} }
+// Only the latest save is ever written, since it has all that an earlier one had.
+pub type Outbox {
+  current: Save,
+  reached: Milestone? = none,
+  is_due: Bool = false,
+  state: Status = Status {},
+}
 
-pub fn Outbox.new() -> Outbox { Outbox {} }
+pub fn Outbox.new(take current: Save) -> Outbox { Outbox { current } }
 
-fn Outbox.milestone(self) -> Milestone? { @reached }
+// Returns whether that's a new milestone, which asks for a save.
+fn Outbox.update(edit self, take current: Save, milestone: Milestone?) -> Bool {
+  @current = current
+  if milestone == @reached { return false }
+  (@reached, @is_due) = (milestone, true)
+  @state.is_busy = true
+  changed.wake_all()
+  true
+}
+
+fn Outbox.latest(self) -> Save { @current }
 
 fn Outbox.status(self) -> Status { @state }
 
-fn Outbox.request(edit self, milestone: Milestone?, take saved: Save) {
-  (@reached, @waiting) = (milestone, saved)
-  @state.is_busy = true
-  changed.wake_all()
+fn Outbox.next(edit self) -> Save? {
+  if replace(edit @is_due, false) { @current } else { none }
 }
 
-fn Outbox.next(edit self) -> Save? { @waiting.take() }
-
 fn Outbox.report(edit self, has_failed: Bool) {
-  @state = Status { is_busy: @waiting is not none, has_failed }
+  @state = Status { is_busy: @is_due, has_failed }
   changed.wake_all()
 }
 
 // Call this before each pass of the view. It saves if the cup has reached a new milestone.
 pub fn keep_up(app: App) -> Status {
-  if Saves.milestone() != app.milestone() {
-    Saves.request(app.milestone(), app.save())
-
+  if Saves.update(app.save(), app.milestone()) {
     // A line-up waits to say how its save went. Half a tick is as long as a race can spare.
     patience = if app.phase is :line_up { 2s } else { 10ms }
     _ = changed.wait_until(patience, () => not Saves.status().is_busy)
@@ -48,10 +57,13 @@ pub fn keep_up(app: App) -> Status {
   Saves.status()
 }
 
-// Runs until it's canceled.
+// Runs until it's canceled, and then saves once more. That doesn't wait for the view to end, which
+// it can't while the terminal is stuck.
 pub fn write_requests(edit file: SaveFile) {
   while changed.wait_for_item(() => Saves.next()) is :ok(saved) {
     file.write(saved)
     Saves.report(has_failed: file.failure is not none)
   }
+
+  as_cleanup(() => file.write(Saves.latest()))
 }
