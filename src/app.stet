@@ -21,10 +21,11 @@ pub type App {
   // The ghost is the best on this cup's seed. A cup that beats it is still compared with it.
   claim @is_cup_over() or @ghost == @bests.by_seed.get(@cup.seed)
   // A kept cup stays until it's continued, or a new cup's first race starts.
-  claim @kept is none or not @has_started()
+  claim @kept is none or @is_cup_unstarted()
   claim every method {
-    @kept == old @kept or @has_started() or @cup == (old @kept)?.cup
+    @kept == old @kept or (@kept is none and @phase is :racing) or @cup == (old @kept)?.cup
   }
+  claim if @phase is :title { @cup.course is :doodle }
   // The list never hides a cup that's under way.
   claim @choice is none or @phase is :title or @is_cup_over()
   claim if @phase is :title {
@@ -40,6 +41,8 @@ pub type App {
   }
   // A best is only ever replaced by a better cup on its seed, and is never lost.
   claim every method { @bests.keeps(old @bests) }
+
+spec fn App.is_cup_unstarted(self) -> Bool { @phase is :title | :ready and @cup.course is :doodle }
 
 spec fn App.is_cup_over(self) -> Bool { @phase is :line_up and @cup.course is :fine_print }
 
@@ -106,9 +109,9 @@ spec fn App.after_continuing(self) -> App {
 
 // A cup that's left and continued is just as if it had been paused, whatever the new game's seed.
 pub proof fn leaving_is_only_a_pause(left: App, seed: Int) {
-  require left.has_started() and not left.is_cup_over()
+  require not left.is_cup_unstarted() and not left.is_cup_over()
 
-  claim App.new(seed, left.save()).after_continuing() == left.after_pause()
+  claim if App.new(seed, left.save()) returns back { back.after_continuing() == left.after_pause() }
 }
 
 pub fn App.is_at_last_line_up(self) -> Bool { @phase is :line_up and @cup.is_over() }
@@ -141,6 +144,17 @@ pub fn App.tick(edit self) {
   } else {
     @phase is :racing
       and @cup.entries[0].run.most_ticks_left() < (old @cup).entries[0].run.most_ticks_left()
+  }
+
+  // A finished cup becomes its seed's best, with its own traces, unless the best is no slower.
+  claim if old @phase is :racing and @is_cup_over() {
+    @bests.by_seed.get(@cup.seed) is some(best)
+      and if @is_new_best {
+        best.traces == @cup.earlier_traces + [@cup.trace]
+          and best.total() == @cup.entries[0].total()
+      } else {
+        @bests == old @bests and best.total() <= @cup.entries[0].total()
+      }
   }
 
   if @phase is not :racing { return }

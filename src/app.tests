@@ -44,3 +44,32 @@ test "only a race can be paused, and Enter doesn't interrupt one" {
   app.pause()
   expect app.phase is :line_up
 }
+
+// Each step is a move, or none for Enter, and then the ticks that follow, in tens.
+type Steps = List<(Move?, u8)> where it.size <= 16
+
+fn App.play(edit self, move: Move?, ticks: Int) {
+  if @phase is :paused or move is none { @go_on() }
+  if move is some(made) { @act(made) }
+  for _ in 0..ticks { @tick() }
+}
+
+test "a cup that's left and continued after every step goes on as one that's only paused" (
+  seed: Int,
+  steps: Steps,
+) {
+  set_time_limit(120s)
+  var paused = App.new(seed)
+  for _ in 0..2 { paused.go_on() }
+  var continued = copy paused
+  for (move, tens) in steps {
+    paused.pause()
+    continued = App.new(seed +% 1, save.decode(save.encode(continued.save())))
+    continued.continue_kept()
+    expect continued == paused
+
+    paused.play(move, 10 * Int(tens) + 1)
+    continued.play(move, 10 * Int(tens) + 1)
+    if paused.cup.is_over() { return }
+  }
+}

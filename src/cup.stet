@@ -99,10 +99,21 @@ pub fn Cup.tick(edit self) {
     or @entries[0].run.most_ticks_left() < (old @entries)[0].run.most_ticks_left()
   claim @is_race_over() == @entries[0].run.is_finished()
 
-  for edit entry in @entries { entry.tick() }
+  tick_all(edit @entries)
   @trace.record(@entries[0].run)
-  if not @entries[0].run.is_finished() { return }
-  for edit entry in @entries { entry.finish() }
+}
+
+fn tick_all(edit entries: [Entry; 4]) {
+  claim every at in 0..4 { entries[at].follows((old entries)[at]) }
+  claim if entries[0].run.is_finished() {
+    every entry in entries { entry.run.is_finished() }
+  } else {
+    entries[0].run.most_ticks_left() < (old entries)[0].run.most_ticks_left()
+  }
+
+  for edit entry in entries { entry.tick() }
+  if not entries[0].run.is_finished() { return }
+  for edit entry in entries { entry.finish() }
 }
 
 // The same entry in the same race, with a pencil that's no longer.
