@@ -492,7 +492,7 @@ test "a new best is compared with the one that it beat, and is the next cup's gh
 
 // The title of a new game with this seed, after leaving this one.
 fn Game.run_again(self, seed: Int) -> Game {
-  Game { ..Game.at_title(), app: App.new(seed, @app.save()) }
+  Game { ..Game.at_title(), app: App.new(seed, save.decode(save.encode(@app.save()))) }
 }
 
 test "C returns to the start line, the line-up or the race, paused, with the ghost" {
@@ -545,4 +545,83 @@ test "a new cup warns at its start line, and replaces the kept one only when it 
 
   other.press("\r")
   expect other.app.save().kept?.cup.seed == seed and not other.screen().contains("replaces")
+}
+
+// From a line-up to the last one, with these keys at each start line.
+fn Game.finish_cup(edit self, keys: Str) {
+  while not @app.cup.is_over() {
+    @press("\r{keys}")
+    @race()
+  }
+}
+
+// The first three rows of the list.
+fn Game.listed(edit self) -> List<Text> {
+  @press("b")
+  rows = [3, 4, 5].map(row => @row(row))
+  @press("b")
+  rows
+}
+
+test "one save follows a player through four cups" {
+  var game = Game.new()
+  game.press("\r")
+  game.race_to(204, none)
+  game = game.run_again(9)
+  game.press("c")
+  expect game.row(0).contains("0:20.00") and game.row(2).contains("Paused")
+  game.race()
+  expect game.row(12).ends_with("0:41.50 + 267 faults = 1:34.90")
+  expect game.row(22).starts_with("Cup 1. Miser 0:33.06 2. Dash 0:33.08")
+
+  game.finish_cup("")
+  expect game.row(22).ends_with("You 18:00.90") and game.row(0).contains("New best")
+  game = game.run_again(9)
+  expect game.listed() == ["> 1 18:00.90 4,079 170 mm 4", "", ""] and game.row(21) == ""
+
+  // Sharpening between races beats that.
+  game.press("b\r")
+  game.race()
+  game.press("\rs")
+  game.race()
+  expect game.screen().contains("= 2:34.40") and game.screen().count(" mm") == 4
+  game.finish_cup("s")
+  expect game.row(22).ends_with("You 15:54.90") and game.row(0).contains("New best")
+  best = "> 1 15:54.90 3,419 110 mm 4"
+  expect game.listed() == [best, "", ""]
+
+  // A cup that's left during a snap doesn't.
+  game.press("r \r")
+  game.wait(800ms)
+  expect game.screen().contains("SNAP!")
+  game = game.run_again(9)
+  game.press("c")
+  expect game.screen().contains("165 mm")
+  game.race()
+  expect game.screen().contains("= 2:00.62") and game.row(1) == "Ghost: race +25.72, cup +25.72"
+  game.finish_cup("")
+  expect game.row(22).ends_with("You 18:29.02") and game.listed() == [best, "", ""]
+
+  // The next seed's cup outlasts a new one that's never started.
+  game.press("\r")
+  game.race()
+  line_up_screen = game.screen()
+  game = game.run_again(5)
+  game.press("\r")
+  game = game.run_again(5)
+  game.press("c")
+  expect game.screen() == line_up_screen and not line_up_screen.contains("Ghost")
+  game.finish_cup("")
+  expect game.listed()[0] == best and game.listed()[1].starts_with("2 22:17.50 ")
+}
+
+test "a failed save shows beside a new best, and in the list" {
+  var game = Game.new()
+  game.race_cup(none)
+  failed = Status { has_failed: true }
+  expect stage(game.app, failed).text().lines()[0].words().list().join(" ")
+    == "Race 5 of 5: The Fine Print New best The cup wasn't saved Dash wins the cup"
+
+  game.press("b")
+  expect stage(game.app, failed).text().contains("The cup wasn't saved")
 }
