@@ -8,8 +8,9 @@ line up by height, beside their times and drawings.
     stet build
     tmp/main              # new lanes each time
     tmp/main --seed 7     # the same lanes each time
+    tmp/main --save FILE  # keep cups in another file
 
-It needs a terminal of at least 80 by 24, and looks best with 256 colors. It saves nothing.
+It needs a terminal of at least 80 by 24, and looks best with 256 colors.
 
 | Key | What it does |
 |-|-|
@@ -18,9 +19,23 @@ It needs a terminal of at least 80 by 24, and looks best with 256 colors. It sav
 | Space | Presses hard, or eases off. Hard is two thirds faster, wears three times as much, and can snap a point that's 1 or 2 wide. |
 | S | Sharpens, for 1.5 seconds and 15 mm. A pencil starts at 170 mm, and is a stub at 50. |
 | Enter, P, Q | Goes on, pauses, quits. |
+| C | On the title, continues the kept cup. |
+| B | On the title or the last line-up, lists your best cups. ↑ ↓ choose, Enter races that seed, and B goes back. |
+| R | On the last line-up, starts a new cup on the same seed. |
 
 Each marked cell outside the lane is a fault, and adds 0.2 seconds. A good plan is to press hard on
 one broad flat in the open, and keep the other faces for the gaps.
+
+## Kept cups, bests and the ghost
+However you leave, your unfinished cup is kept, until you continue it or start another's first race.
+Each seed keeps your best finished cup, which then races beside you as a ghost: an olive cross on the
+track, and a G on the progress bar. After each gap, the Ghost reading is your time with faults added,
+less the ghost's, so -0.40 means that you're ahead. Each line-up has that for the race and the cup.
+
+The save is `~/.local/share/stub/save`, or the file that `--save` names. An empty file beside it, whose
+name ends in `.lock`, keeps a second game out, and can stay there. If the save is damaged, isn't this
+game's or is in use, the game says which and exits with 1. If saving fails, play goes on, and the
+screen says so until a save works.
 
 ## What's proved
 These are about the game's rules, for every call that returns. The proofs stop at the keyboard and
@@ -48,7 +63,15 @@ the screen: which key makes which move, and how the state is drawn, are only tes
   go by their time with faults added. The standings have each pencil once, by total time and then by
   height. Each race's score is carried into the total.
 - **The lanes.** In each race, all four pencils get the lane that's made from the cup's seed and that
-  course, and the next cup has the next seed. What such a lane looks like is only tested.
+  course, and Enter after a cup takes the next seed. What such a lane looks like is only tested.
+- **Continuing.** Once a cup's first race has started, leaving and continuing it gives just the state
+  that pausing would, for the rivals and the ghost too. A save's bytes read back as what was saved. A
+  kept cup stays until it's continued or a race starts, and a finished one isn't kept.
+- **Bests.** Within a game, no best is lost, or replaced by anything but a cup on its seed with a lower
+  total, or the same total and a taller pencil. A finished cup with a lower total always becomes the
+  best. The list has each best once, by total and then by seed.
+- **The ghost.** During a cup, the ghost is that seed's best. A best has the time, faults and total
+  with which the player finished each of its races.
 
 ## What's only tested
 - That a lane stays on the sheet, narrows, and differs from seed to seed.
@@ -58,6 +81,11 @@ the screen: which key makes which move, and how the state is drawn, are only tes
   height goes to the player.
 - How the rivals race, the keys, the start line, pausing and quitting.
 - That a race waits for a terminal that has stopped taking output.
+- The ghost's path, its times at the gaps, the differences that are shown, and a best's place.
+- The file: when it's written, that it's refused if it's damaged, foreign or in use, and that no best
+  is lost to a kill, a power cut, a failing disk or a second game. Those tests use a simulated disk.
+- That with 200 bests the built game shows its title within a second, and keeps a snap if it's killed.
+  That a race stays smooth while it's saved was measured by hand, even with 0.2 seconds for each sync.
 - That with 16 colors or more, nothing else on the track has a fault's color.
 - All that's drawn. The tests read back the track's marks, faults and guide dots, the gauges, and the
   line-up's pencils, figures, drawings and totals. They leave the finer points of the layout free.
