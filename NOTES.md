@@ -27,7 +27,7 @@
 - A sharpening clears the strain along with the wear.
 - No cut takes a pencil below 50 mm, so the last one may be smaller.
 - During a snap or a sharpening the pencil can roll but not steer, and its pressure goes back to light.
-- Length, wear, roll and strain carry over from race to race. A new cup has new pencils, and the next seed's lanes.
+- Length, wear, roll and strain carry over from race to race. A new cup has new pencils. After a cup, Enter takes the next seed, and R the same one.
 - At the start line a player can roll, set the pressure and sharpen. A sharpening's time is served when the race starts.
 - When the player finishes, the rivals' races are played out at once.
 - Pencils of one height line up by their time in that race, with faults added. A tie for the cup goes to the taller pencil, and then to the player.
@@ -43,7 +43,8 @@
 - The ghost has no place in the line-up or the standings, and changes nobody's marks, faults or times. It waits at the finish if it gets there first.
 - The ghost's speck covers marks and rivals, but not faults or my pencil. Where its G would be under my Y, it's shown beside it.
 - The cup is saved when its first race starts, at each line-up, whenever my pencil gets shorter, and on leaving.
-- A race doesn't wait for a slow disk. A snap or a sharpening is announced, and the new length shown, once its save has ended.
+- A race doesn't wait for a slow disk. A snap or a sharpening is announced, and the new length shown, once its save has ended. A line-up waits up to 2 seconds for its save.
 - A save that can't be read is refused like a damaged one. One that can't be written, even from the start, only makes saving fail.
 - If something else replaces the save during a game, it's left alone, and saving fails.
+- With no HOME and no `--save`, the game says so and exits with 1.
 - A failed save doesn't change the exit code.
