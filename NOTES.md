@@ -1,7 +1,8 @@
 # Notes
 
 ## Open questions about the spec
-- **Is a cup kept if I leave at its first start line, and there's no other to replace?** No. A cup is kept from the start of its first race, whether or not it replaces one.
+- **Does starting over give back the length that I lost to a sharpening or a snap, in that attempt or at its start line?** No. The ticket asks for "the pencils as they were then", but rule 2 says that my pencil never gets longer, and it wins. My wear, roll and strain go back, and my length stays as it is, even if that leaves a stub with a worn tip. A best has that shorter height.
+- **Do the rivals get their length back?** Yes, or they couldn't run the race just as before. Their lengths show only at line-ups, so none is ever seen to grow.
 
 ## Rules that must always hold
 1. The width of my line comes from the worn shape of my tip and its current roll, and from nothing else.
@@ -13,6 +14,8 @@
 7. A cup that I leave and continue goes on exactly as if I had only paused.
 8. The ghost's times and faults are exactly those of my best cup.
 9. A best is only ever replaced by a better cup on its seed, and is never lost, even if the game is killed while saving.
+10. An attempt that I give up adds nothing to any time, count of faults, best or ghost.
+11. Starting over never changes the result of a race that I've finished.
 
 ## Other rules
 - Three computer rivals race the same lane, each on its own sheet, under the same rules.
@@ -29,12 +32,15 @@
 - During a snap or a sharpening the pencil can roll but not steer, and its pressure goes back to light.
 - Length, wear, roll and strain carry over from race to race. A new cup has new pencils. After a cup, Enter takes the next seed, and R the same one.
 - At the start line a player can roll, set the pressure and sharpen. A sharpening's time is served when the race starts.
+- R in a paused race goes back to its start line, as often as I like. All but my pencil's length is as it was when I first came there, before I rolled, pressed or sharpened. The rivals and the ghost then run just as before.
+- A race that was left, in it or at its start line, by a game from before R could start one over, can't be started over. The pause banner names R only where it works.
 - When the player finishes, the rivals' races are played out at once.
 - Pencils of one height line up by their time in that race, with faults added. A tie for the cup goes to the taller pencil, and then to the player.
 - A terminal that becomes too small pauses the race.
 - If the program is suspended or held up, or the terminal stops taking output, the race doesn't run on without the player. It goes on by itself when the screen does, so a slow terminal slows the race. Output that's waiting in a buffer, such as ssh's, counts as taken.
 - With no colors, a fault that's one row high looks like any other mark. The header still counts it.
 - The title offers the kept cup whatever `--seed` says. It comes back at its start line, its line-up, or its race, paused.
+- A cup is kept once its first race has ever started, even if that race is then started over, and not before.
 - One unfinished cup is kept. A new one replaces it when its first race starts, and that start line warns of it. A finished cup can't be continued.
 - A seed's best is the finished cup with the lowest total, then the taller pencil, then the earlier one. A seed's first finished cup is a "New best".
 - The bests are listed by total, and then by seed. The list opens on its first row.
@@ -42,8 +48,8 @@
 - The difference at a gap is my time with faults added, less the ghost's, each on first reaching the column after the gap. It shows until the end of the next gap, or the finish. None shows before the first.
 - The ghost has no place in the line-up or the standings, and changes nobody's marks, faults or times. It waits at the finish if it gets there first.
 - The ghost's speck covers marks and rivals, but not faults or my pencil. Where its G would be under my Y, it's shown beside it.
-- The cup is saved when its first race starts, at each line-up, whenever my pencil gets shorter, and on leaving.
-- A race doesn't wait for a slow disk. A snap or a sharpening is announced, and the new length shown, once its save has ended. A line-up waits up to 2 seconds for its save.
+- The cup is saved when its first race starts, at each line-up, whenever my pencil gets shorter or I start a race over, and on leaving.
+- A race doesn't wait for a slow disk. A snap or a sharpening is announced, and the new length shown, once its save has ended. A line-up, and the start line that R goes back to, wait up to 2 seconds for their saves.
 - A save that can't be read is refused like a damaged one. One that can't be written, even from the start, only makes saving fail.
 - If something else replaces the save during a game, it's left alone, and saving fails.
 - With no HOME and no `--save`, the game says so and exits with 1.
