@@ -1,3 +1,4 @@
+import gzip
 import ./bests { Best, finished_cup, made_up_best }
 
 // It has a best, and a cup that was left in the middle of a snap.
@@ -8,6 +9,12 @@ pub fn sample_save() -> Save {
   for _ in 0..40 { cup.tick() }
   Save { bests, kept: Frozen.of(Kept { cup, stage: :race }) }
 }
+
+// The game wrote this before a race could be started over. It has a best on seed 1, and another cup
+// on that seed that was left at 0:02 in race 2. No key was pressed in any of their races.
+const first_layout: [u8] = embed "first_layout.save.gz"
+
+pub fn old_save() -> Save { decode(gzip.decompress(first_layout)) }
 
 fn small_save() -> List<u8> {
   var bests = Bests.new()

@@ -3,7 +3,7 @@ import ./cup { Cup }
 import ./drawing
 import ./picture { Paint }
 import ./rival { Rival }
-import ./save { Save }
+import ./save { Save, old_save }
 import ./screenshot { Screenshot }
 
 // The view on a screen with no terminal.
@@ -624,4 +624,14 @@ test "a failed save shows beside a new best, and in the list" {
 
   game.press("b")
   expect stage(game.app, failed).text().contains("The cup wasn't saved")
+}
+
+test "an older game's save opens, with its best and its cup" {
+  var game = Game { ..Game.at_title(), app: App.new(9, old_save()) }
+  expect game.listed() == ["> 1 18:00.90 4,079 170 mm 4", "", ""]
+
+  game.press("c")
+  expect game.row(0).contains("0:02.00") and game.row(2).contains("Paused")
+  game.race()
+  expect game.row(2) == "You 170 mm 0:51.10 + 630 faults = 2:57.10"
 }
