@@ -1,4 +1,5 @@
 // A cup: four pencils race each course in turn, and keep their length and wear between races.
+import arrays
 import bytes { Bytes }
 import ./lane { Course, Lane }
 import ./pencil { Pencil }
@@ -33,22 +34,29 @@ pub type Cup {
   pub readonly entries: [Entry; 4],
   pub readonly trace: Trace = Trace.new(0s),
   pub readonly earlier_traces: List<Trace> = [],
+  // The pencils as they first came to this race's start line. An older game's save has none.
+  pub readonly start_pencils: [Pencil; 4]? = none,
 }
   // Each race has one trace, which ends with the player's own time, faults and total.
   claim @earlier_traces.size == Int(@course) and @trace.earlier == @entries[0].earlier
   claim if @entries[0].run.is_finished() {
     @trace.time == @entries[0].run.time and @trace.faults == @entries[0].run.sheet.faults
   }
-  // No pencil gets longer, in a race or between races.
   claim every method {
-    every at in 0..4 {
-      @entries[at].driver == (old @entries)[at].driver
-        and @entries[at].run.pencil.length <= (old @entries)[at].run.pencil.length
+    every at in 0..4 { @entries[at].driver == (old @entries)[at].driver }
+  }
+  // The player's pencil never gets longer. Nor does a rival's, unless its race is started over.
+  claim every method {
+    @entries[0].run.pencil.length <= (old @entries)[0].run.pencil.length
+  }
+  claim every method except [start_over] {
+    every at in 1..4 {
+      @entries[at].run.pencil.length <= (old @entries)[at].run.pencil.length
     }
   }
-  // Nothing but the start of a race changes a lane, or the total from the races before.
+  // Nothing but the start of the next race changes a lane, or the total from the races before.
   claim every method except [start_next_race] {
-    @course == old @course and every at in 0..4 { @entries[at].follows((old @entries)[at]) }
+    @course == old @course and every at in 0..4 { @entries[at].is_same_race((old @entries)[at]) }
   }
   claim every method except [start_next_race] { @earlier_traces == old @earlier_traces }
   claim every method { @seed == old @seed }
@@ -71,8 +79,10 @@ pub fn Cup.new(seed: Int) -> Cup {
     Entry { driver: :computer(:miser), run },
     Entry { driver: :computer(:prim), run },
   ]
-  Cup { seed, course, entries }
+  Cup { seed, course, entries, start_pencils: pencils_of(entries) }
 }
+
+fn pencils_of(entries: [Entry; 4]) -> [Pencil; 4] { arrays.map(entries, entry => entry.run.pencil) }
 
 pub fn Cup.player(self) -> read Run { @entries[0].run }
 
@@ -116,12 +126,15 @@ fn tick_all(edit entries: [Entry; 4]) {
   for edit entry in entries { entry.finish() }
 }
 
-// The same entry in the same race, with a pencil that's no longer.
-spec fn Entry.follows(self, before: Entry) -> Bool {
+spec fn Entry.is_same_race(self, before: Entry) -> Bool {
   @driver == before.driver
     and @earlier == before.earlier
     and @run.sheet.lane == before.run.sheet.lane
-    and @run.pencil.length <= before.run.pencil.length
+}
+
+// The same entry in the same race, with a pencil that's no longer.
+spec fn Entry.follows(self, before: Entry) -> Bool {
+  @is_same_race(before) and @run.pencil.length <= before.run.pencil.length
 }
 
 fn Entry.tick(edit self) {
@@ -163,6 +176,25 @@ pub fn Cup.start_next_race(edit self) {
   }
 
   @earlier_traces.push(replace(edit @trace, Trace.new(@entries[0].earlier)))
+  @start_pencils = pencils_of(@entries)
+}
+
+pub fn Cup.can_start_over(self) -> Bool {
+  @start_pencils is not none and not @player().is_finished()
+}
+
+// Gives up this attempt, and sets the race up as it first was. The player's pencil keeps its
+// present length, since it never gets longer.
+pub fn Cup.start_over(edit self) {
+  require @can_start_over()
+
+  pencils = @start_pencils else panic("this race can't be started over")
+  for at, edit entry in @entries {
+    pencil = if at == 0 { entry.run.pencil.restored(pencils[at]) } else { pencils[at] }
+    entry.run = Run.new(pencil, entry.run.sheet.lane)
+  }
+
+  @trace = Trace.new(@entries[0].earlier)
 }
 
 // The pencils by height, tallest first. Those of one height go by their scores in this race.

@@ -71,3 +71,71 @@ test "of two pencils of one height, a quicker one lines up behind if its faults 
   expect player.pencil.length == prim.pencil.length and player.time < prim.time
   expect titles(cup.line_up()) == ["Miser", "Prim", "You", "Dash"]
 }
+
+// As it first comes to this race's start line.
+fn Cup.at_start_of(course: Course) -> Cup {
+  var cup = Cup.new(1)
+  while cup.course != course {
+    cup.race(:dash)
+    cup.start_next_race()
+  }
+
+  cup
+}
+
+test "a race that's started over is as it first was, even after the rivals have sharpened" {
+  first = Cup.at_start_of(each(Course.all))
+  var cup = copy first
+  for move in [Move.roll_forward, :up, :up] { cup.act(move) }
+  while cup.player().column < cup.player().sheet.lane.finish_column() - 1 { cup.tick() }
+  if first.course is :margin {
+    expect cup.entries[1].run.pencil.length < first.entries[1].run.pencil.length
+  }
+
+  cup.start_over()
+  expect cup.entries == first.entries and cup.trace == first.trace
+}
+
+test "starting over gives back no length that a snap or a sharpening took" {
+  (move, length) = each((Move.change_pressure, 165), (Move.sharpen, 155))
+  var cup = Cup.new(1)
+  cup.act(:up)
+  cup.act(move)
+  for _ in 0..40 { cup.tick() }
+  cup.start_over()
+  back = cup.player()
+  expect back.pencil.length == length and back.pencil.tip == Pencil.new().tip
+  expect back.stop is none and back.pressure == :light and back.sharpenings + back.snaps == 0
+}
+
+test "a finished race can't be started over" {
+  var cup = Cup.new(1)
+  cup.race(none)
+  expect not cup.can_start_over()
+}
+
+// Each step is a move, and then the ticks that follow. They're too few to finish a race.
+type Attempt = List<(Move, u8)> where it.size <= 6
+
+test "whatever is done in an attempt, nothing is left of it but a shorter pencil" (
+  attempts: [Attempt; 2],
+) {
+  set_time_limit(120s)
+  first = Cup.at_start_of(:margin)
+  var cup = copy first
+  for attempt in attempts {
+    for (move, ticks) in attempt {
+      cup.act(move)
+      for _ in 0..ticks { cup.tick() }
+    }
+
+    length = cup.player().pencil.length
+    cup.start_over()
+    (back, was) = (cup.player().pencil, first.player().pencil)
+    expect back.length == length and back.tip == was.tip and back.strain == was.strain
+    expect cup.player() == Run.new(back, first.player().sheet.lane)
+    expect cup.entries[0].total() == first.entries[0].total()
+    expect cup.entries[1..] == first.entries[1..]
+    expect cup.trace == first.trace and cup.earlier_traces == first.earlier_traces
+  }
+}

@@ -72,6 +72,9 @@ pub fn Pencil.sharpen(edit self) -> Bool {
   true
 }
 
+// This pencil as it was earlier, except that no length that has been spent comes back.
+pub fn Pencil.restored(self, earlier: Pencil) -> Pencil { Pencil { ..earlier, length: @length } }
+
 // The strain that one cell of writing adds, or takes away.
 table strain_change(pressure: Pressure, width: Width) -> Int {
   :hard | 1 => 9
