@@ -33,9 +33,14 @@ pub type App {
   }
   // No line-up shows a run that isn't finished.
   claim if @phase is :line_up { @cup.is_race_over() }
-  // No pencil gets longer, unless the player has left the last line-up for a new cup.
+  // The player's pencil never gets longer, unless they've left the last line-up for a new cup.
   claim every method {
-    ((old self).is_cup_over() and @phase is :ready) or every at in 0..4 {
+    ((old self).is_cup_over() and @phase is :ready)
+      or @cup.entries[0].run.pencil.length <= (old @cup).entries[0].run.pencil.length
+  }
+  // Nor does a rival's, unless its race is started over.
+  claim every method except [start_over] {
+    ((old self).is_cup_over() and @phase is :ready) or every at in 1..4 {
       @cup.entries[at].run.pencil.length <= (old @cup).entries[at].run.pencil.length
     }
   }
@@ -195,7 +200,16 @@ pub fn App.go_on(edit self) {
   }
 }
 
-// What R does.
+pub fn App.can_start_over(self) -> Bool { @phase is :paused and @cup.can_start_over() }
+
+// What R does during a pause.
+pub fn App.start_over(edit self) {
+  if not @can_start_over() { return }
+  @cup.start_over()
+  @phase = :ready
+}
+
+// What R does on the last line-up.
 pub fn App.race_again(edit self) {
   claim @cup.seed == old @cup.seed
 

@@ -59,7 +59,10 @@ fn handle_events(edit app: App, is_screen_behind: Bool) {
   if is_pressed(:char('b')) { app.toggle_list() }
   if is_pressed(:enter) { app.go_on() }
   if is_pressed(:char('c')) { app.continue_kept() }
-  if is_pressed(:char('r')) { app.race_again() }
+  if is_pressed(:char('r')) {
+    if app.phase is :paused { app.start_over() } else { app.race_again() }
+  }
+
   if is_pressed(:char('p')) {
     if app.phase is :paused { app.go_on() } else { app.pause() }
   }
@@ -94,6 +97,12 @@ fn stage(app: App, saving: Status) -> Frame {
     // A shorter pencil isn't announced until it's saved, so killing the game can't undo it.
     :racing if saving.is_busy => draw_race(edit frame, app, saving, none)
     :racing => draw_race(edit frame, app, saving, stop_notice(app.cup.player()))
+    :paused if app.can_start_over() => draw_race(
+      edit frame,
+      app,
+      saving,
+      "Paused. Press Enter to go on, or R to start this race over",
+    )
     :paused => draw_race(edit frame, app, saving, "Paused. Press Enter to go on")
     :line_up => draw_line_up(edit frame, app)
   }

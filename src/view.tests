@@ -224,7 +224,7 @@ test "a new cup follows even the last seed" {
   expect game.screen().contains("Race 1 of 5")
 }
 
-const all_keys: List<Text> = [up, down, left, right, " ", "s", "p", "\r", "x"]
+const all_keys: List<Text> = [up, down, left, right, " ", "s", "p", "\r", "x", "r", "pr\r"]
 
 // Each step is a key, how often it repeats, and the ticks that follow.
 test "whatever is pressed, the screen draws and the pencil never grows" (
@@ -291,7 +291,7 @@ test "R races the same seed again, and only a better cup on it is a new best" {
   expect not game.screen().contains("New best")
 }
 
-test "R does nothing until the cup is over" {
+test "R does nothing on the title, at a start line, in a running race or at the first line-up" {
   var game = Game.at_title()
   for _ in 0..each(0..=2) { game.press("\r") }
   if game.app.phase is :racing and each(false, true) { game.race() }
@@ -634,4 +634,145 @@ test "an older game's save opens, with its best and its cup" {
   expect game.row(0).contains("0:02.00") and game.row(2).contains("Paused")
   game.race()
   expect game.row(2) == "You 170 mm 0:51.10 + 630 faults = 2:57.10"
+}
+
+// From a start line: steers out of the lane and rolls, pauses at 0:02, and starts over.
+fn Game.false_start(edit self) {
+  @press("\r" + up.repeat(10) + right)
+  for _ in 0..100 { @app.tick() }
+  @press("p")
+  expect @app.cup.player().sheet.faults > 0
+  expect @row(2).contains("Paused. Press Enter to go on, or R to start this race over")
+  @press("r")
+}
+
+test "false starts leave nothing in a race, the totals, the best or its ghost" {
+  var game = Game.new()
+  first_line = game.frame().runs()
+  game.false_start()
+  expect game.frame().runs() == first_line and game.row(0).ends_with("0:00.00 0 faults +0.0s")
+  expect game.screen().contains("←  1  1  1  1  1  1  1  1  →")
+  game.race()
+  expect game.row(12).ends_with("0:41.50 + 267 faults = 1:34.90")
+  expect game.row(22).starts_with("Cup 1. Miser 0:33.06 2. Dash 0:33.08")
+
+  game.press("\r")
+  second_line = game.frame().runs()
+  expect game.screen().contains("←  2  2  4  6  4  2  2  2  →")
+  for _ in 0..3 {
+    game.false_start()
+    expect game.frame().runs() == second_line
+  }
+
+  game.race()
+  expect game.row(2).ends_with("0:51.10 + 630 faults = 2:57.10")
+  expect game.row(22) == "Cup 1. Dash 1:12.54 2. Miser 1:17.94 3. Prim 1:34.10 4. You 4:32.00"
+
+  game.finish_cup("")
+  expect game.row(22).ends_with("You 18:00.90") and game.row(0).contains("New best")
+  expect game.listed()[0] == "> 1 18:00.90 4,079 170 mm 4"
+  expect game.app.bests.by_seed.get(1)?.value == Best.of(finished_cup(1, none))
+
+  // The ghost comes back to the start line too, and then keeps level along its row.
+  game.press("r")
+  with_ghost = game.frame().runs()
+  game.false_start()
+  expect game.frame().runs() == with_ghost and game.row(1).contains("G")
+  for _ in 1..=2 {
+    game.press("\r")
+    while game.app.phase is :racing {
+      run = game.app.cup.player()
+      spot = game.app.ghost_trace()?.spot_at(run.time) else panic("no ghost")
+      expect (spot.column, spot.row) == (run.column, 14)
+      if run.sheet.lane.gaps.any(gap => gap.end == run.column) {
+        expect game.difference() == "0.00"
+      }
+
+      game.app.tick()
+    }
+
+    expect game.row(1) == "Ghost: race 0.00, cup 0.00"
+    game.press("\r")
+  }
+}
+
+test "starting over undoes the getting ready, and clears the difference from the ghost" {
+  var game = Game.with_best(:dash)
+  game.race()
+  game.press("\r")
+  start_line = game.frame().runs()
+  game.press(" \r")
+  game.race_to(204, none)
+  game.press("{right}p")
+  expect game.difference().starts_with("+")
+
+  game.press(each("r", "R"))
+  expect game.frame().runs() == start_line and game.difference() == ""
+
+  game.press("{right} \r")
+  game.wait(100ms)
+  expect game.app.cup.player().pencil.tip.roll == 1 and game.app.cup.player().pressure == :hard
+}
+
+test "starting over brings back a tip that was sharpened away, but not its length" {
+  keys = each("s\r", "\rs")
+  var game = Game.new()
+  game.race()
+  game.press("\r{keys}pr")
+  expect game.screen().contains("←  2  2  4  6  4  2  2  2  →") and game.screen().contains("155 mm")
+  game.race()
+  expect game.row(12).ends_with("You 155 mm 0:51.10 + 630 faults = 2:57.10")
+}
+
+test "R works in a race that's been continued" {
+  var game = Game.new()
+  game.race()
+  game.press("\r")
+  start_line = game.frame().runs()
+  game.press("\r")
+  game.race_to(24, none)
+  game = game.run_again(9)
+  game.press("cr")
+  expect game.frame().runs() == start_line
+  game.race()
+  expect game.row(2).ends_with("0:51.10 + 630 faults = 2:57.10")
+}
+
+test "R changes nothing at a start line, in a running race, or at the first four line-ups" {
+  var game = Game.new()
+  for race in 1..=4 {
+    game.press(right)
+    game.expect_ignored("r")
+    game.press("{left}\r")
+    game.race_to(24, none)
+    game.expect_ignored("r")
+    game.race()
+    game.expect_ignored("r")
+    if race == 1 { expect game.row(12).ends_with("= 1:34.90") }
+    game.press("\r")
+  }
+}
+
+fn Game.expect_ignored(edit self, keys: Str) {
+  before = @app
+  @press(keys)
+  expect @app == before
+}
+
+test "an older game's cup offers R only from its next race" {
+  var game = Game { ..Game.at_title(), app: App.new(9, old_save()) }
+  game.press("c")
+  expect game.row(2).contains("Press Enter to go on") and not game.row(2).contains(" R ")
+  game.expect_ignored("r")
+
+  game.race()
+  if each(false, true) {
+    game = game.run_again(9)
+    game.press("c")
+  }
+
+  game.press("\r")
+  start_line = game.frame().runs()
+  game.false_start()
+  expect game.frame().runs() == start_line and game.row(0).starts_with("Race 3 of 5")
 }
