@@ -25,7 +25,7 @@ pub type App {
   claim every method {
     @kept == old @kept or (@kept is none and @phase is :racing) or @cup == (old @kept)?.cup
   }
-  claim if @phase is :title { @cup.course is :doodle }
+  claim if @phase is :title { @is_cup_unstarted() }
   // The list never hides a cup that's under way.
   claim @choice is none or @phase is :title or @is_cup_over()
   claim if @phase is :title {
@@ -47,7 +47,9 @@ pub type App {
   // A best is only ever replaced by a better cup on its seed, and is never lost.
   claim every method { @bests.keeps(old @bests) }
 
-spec fn App.is_cup_unstarted(self) -> Bool { @phase is :title | :ready and @cup.course is :doodle }
+spec fn App.is_cup_unstarted(self) -> Bool {
+  @phase is :title | :ready and @cup.course is :doodle and @cup.restarts == 0
+}
 
 spec fn App.is_cup_over(self) -> Bool { @phase is :line_up and @cup.course is :fine_print }
 
@@ -58,9 +60,9 @@ pub fn App.new(seed: Int, saved: Save = Save {}) -> App {
   App { cup: Cup.new(seed), bests: saved.bests, kept: saved.kept, ghost }
 }
 
-// Whether this cup's first race has started.
+// Whether this cup's first race has ever started.
 fn App.has_started(self) -> Bool {
-  not (@phase is :title or (@phase is :ready and @cup.course is :doodle))
+  not (@phase is :title or (@phase is :ready and @cup.course is :doodle and @cup.restarts == 0))
 }
 
 // All that there is to remember, if the player left now.
@@ -79,12 +81,12 @@ pub fn App.save(self) -> Save {
 }
 
 // The game is saved whenever this changes.
-pub data Milestone { course: Course, length: Int, is_line_up: Bool }
+pub data Milestone { course: Course, length: Int, restarts: Size, is_line_up: Bool }
 
 pub fn App.milestone(self) -> Milestone? {
   if not @has_started() { return none }
   length = @cup.player().pencil.length
-  Milestone { course: @cup.course, length, is_line_up: @phase is :line_up }
+  Milestone { course: @cup.course, length, restarts: @cup.restarts, is_line_up: @phase is :line_up }
 }
 
 // What C does.

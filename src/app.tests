@@ -45,10 +45,11 @@ test "only a race can be paused, and Enter doesn't interrupt one" {
   expect app.phase is :line_up
 }
 
-// Each step is a move, or none for Enter, and then the ticks that follow, in tens.
-type Steps = List<(Move?, u8)> where it.size <= 16
+// Each step is whether to start over, a move or none for Enter, and the ticks that follow, in tens.
+type Steps = List<(Bool, Move?, u8)> where it.size <= 16
 
-fn App.play(edit self, move: Move?, ticks: Int) {
+fn App.play(edit self, starts_over: Bool, move: Move?, ticks: Int) {
+  if starts_over { @start_over() }
   if @phase is :paused or move is none { @go_on() }
   if move is some(made) { @act(made) }
   for _ in 0..ticks { @tick() }
@@ -62,14 +63,14 @@ test "a cup that's left and continued after every step goes on as one that's onl
   var paused = App.new(seed)
   for _ in 0..2 { paused.go_on() }
   var continued = copy paused
-  for (move, tens) in steps {
+  for (starts_over, move, tens) in steps {
     paused.pause()
     continued = App.new(seed +% 1, save.decode(save.encode(continued.save())))
     continued.continue_kept()
     expect continued == paused
 
-    paused.play(move, 10 * Int(tens) + 1)
-    continued.play(move, 10 * Int(tens) + 1)
+    paused.play(starts_over, move, 10 * Int(tens) + 1)
+    continued.play(starts_over, move, 10 * Int(tens) + 1)
     if paused.cup.is_over() { return }
   }
 }

@@ -36,6 +36,7 @@ pub type Cup {
   pub readonly earlier_traces: List<Trace> = [],
   // The pencils as they first came to this race's start line. An older game's save has none.
   pub readonly start_pencils: [Pencil; 4]? = none,
+  pub readonly restarts: Size = 0,  // how often any of its races has been started over
 }
   // Each race has one trace, which ends with the player's own time, faults and total.
   claim @earlier_traces.size == Int(@course) and @trace.earlier == @entries[0].earlier
@@ -195,6 +196,7 @@ pub fn Cup.start_over(edit self) {
   }
 
   @trace = Trace.new(@entries[0].earlier)
+  @restarts += 1
 }
 
 // The pencils by height, tallest first. Those of one height go by their scores in this race.

@@ -23,14 +23,25 @@ pub type Outbox {
 
 pub fn Outbox.new(take current: Save) -> Outbox { Outbox { current } }
 
-// Returns whether that's a new milestone, which asks for a save.
-fn Outbox.update(edit self, take current: Save, milestone: Milestone?) -> Bool {
+// A new milestone asks for a save, and then this returns how long the view should wait for it.
+fn Outbox.update(edit self, take current: Save, milestone: Milestone?) -> Duration? {
   @current = current
-  if milestone == @reached { return false }
+  if milestone == @reached { return none }
+  wait = patience(@reached, milestone)
   (@reached, @is_due) = (milestone, true)
   @state.is_busy = true
   changed.wake_all()
-  true
+  wait
+}
+
+// A line-up waits to say how its save went, and a race that's started over waits until a kill can't
+// undo that. Half a tick is as long as a race can spare.
+fn patience(last: Milestone?, next: Milestone?) -> Duration {
+  match (last, next) {
+    (_, some(now)) if now.is_line_up => 2s
+    (some(before), some(now)) if now.restarts > before.restarts => 2s
+    else => 10ms
+  }
 }
 
 fn Outbox.latest(self) -> Save { @current }
@@ -48,10 +59,8 @@ fn Outbox.report(edit self, has_failed: Bool) {
 
 // Call this before each pass of the view. It saves if the cup has reached a new milestone.
 pub fn keep_up(app: App) -> Status {
-  if Saves.update(app.save(), app.milestone()) {
-    // A line-up waits to say how its save went. Half a tick is as long as a race can spare.
-    patience = if app.phase is :line_up { 2s } else { 10ms }
-    _ = changed.wait_until(patience, () => not Saves.status().is_busy)
+  if Saves.update(app.save(), app.milestone()) is some(wait) {
+    _ = changed.wait_until(wait, () => not Saves.status().is_busy)
   }
 
   Saves.status()

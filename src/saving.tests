@@ -118,6 +118,67 @@ test "a game that's killed as soon as it shows a shorter pencil gives no length 
   })
 }
 
+// From a start line: steers out of the lane and rolls, pauses at about 0:02, and starts over.
+fn false_start(game: HostProcess) {
+  press(game, "\r" + "\x1b[A".repeat(10) + "\x1b[C", "░X")
+  wait(2s)
+  press(game, "p", "R to start this race over")
+  press(game, "r", "Press Enter to start")
+}
+
+test "a game that's left or killed as soon as race 1 is started over comes back to its start line"
+    with scenarios {
+  set_time_limit(120s)
+  (is_killed, disk) =
+    each<(Bool, scenarios.DiskFault)>((false, :ok), (true, :ok), (true, :slow(300ms)))
+  scenarios.run(program.main, autostart: false, () => {
+    first = start_game("--seed 1 --save save")
+    press(first, "\r", "Press Enter to start")
+    start_line = screen(first)
+    set_disk_fault(disk)
+    false_start(first)
+    if is_killed { first.signal(:kill) } else { quit(first) }
+
+    second = start_game("--seed 9 --save save")
+    expect screen(second).contains("Continue your cup: seed 1, race 1.")
+    press(second, "c", "Press Enter to start")
+    expect screen(second) == start_line and not start_line.contains("replaces")
+    quit(second)
+    expect on_disk().kept?.stage == :start_line
+  })
+}
+
+test "every start over is saved before it shows, with the length that's left" with scenarios {
+  scenarios.run(program.main, autostart: false, () => {
+    write_file("save", near_finish(:doodle))
+    game = start_game("--save save")
+    press(game, "c\r", "Cup   1.")
+    press(game, "\r", "Press Enter to start")
+    set_disk_fault(:slow(100ms))
+    for length in [155, 140] {
+      press(game, "\rs", "{length} mm")
+      expect on_disk().kept?.stage == :race
+      press(game, "pr", "Press Enter to start")
+      expect on_disk().kept?.stage == :start_line
+      expect on_disk().kept?.cup.player().pencil.length == length
+    }
+
+    quit(game)
+  })
+}
+
+test "a start over goes ahead if it can't be saved, and the screen says so" with scenarios {
+  scenarios.run(program.main, autostart: false, () => {
+    game = start_game("--seed 1 --save save")
+    press(game, "\r\r", "170 mm")
+    wait(100ms)
+    set_disk_fault(:full)
+    press(game, "pr", "Press Enter to start")
+    expect screen(game).contains("The cup wasn't saved") and screen(game).contains("0:00.00")
+    quit(game)
+  })
+}
+
 // A save with bests on seeds 7 and 8, whose cup on seed 1 is a few ticks from this race's finish.
 fn near_finish(course: Course) -> List<u8> {
   var bests = Bests.new()

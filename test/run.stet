@@ -65,11 +65,20 @@ fn kill_at_snap(child: exec.Child, terminal: net.Conn, edit screen: tui.Pane) {
   _ = exec.stop(child, :kill, 5s)
 }
 
+fn kill_at_start_over(child: exec.Child, terminal: net.Conn, edit screen: tui.Pane) {
+  terminal.add("c".bytes)
+  wait_for(terminal, edit screen, "R to start this race over")
+  terminal.add("r".bytes)
+  wait_for(terminal, edit screen, "Press Enter to start")
+  _ = exec.stop(child, :kill, 5s)
+}
+
 fn continue_and_quit(child: exec.Child, terminal: net.Conn, edit screen: tui.Pane) {
   terminal.add("b".bytes)
   wait_for(terminal, edit screen, "1 of 200")
   terminal.add("bc".bytes)
   wait_for(terminal, edit screen, "165 mm")
+  wait_for(terminal, edit screen, "Press Enter to start")
   terminal.add("q".bytes)
 
   // Read to the end, since it can't end while the terminal's buffer is full.
@@ -80,5 +89,6 @@ fn continue_and_quit(child: exec.Child, terminal: net.Conn, edit screen: tui.Pan
 fn main() {
   save_200_bests()
   with_game(kill_at_snap)
+  with_game(kill_at_start_over)
   with_game(continue_and_quit)
 }
