@@ -206,6 +206,28 @@ pub fn App.can_start_over(self) -> Bool { @phase is :paused and @cup.can_start_o
 
 // What R does during a pause.
 pub fn App.start_over(edit self) {
+  // It works in every paused race whose start is known, and does nothing anywhere else.
+  spec attempt = (old @cup).entries[0].run
+  claim if old @phase is :paused
+      and old @cup.start_pencils is not none
+      and not attempt.is_finished() {
+    @phase is :ready and @cup.is_set_up(player_length: attempt.pencil.length)
+  } else {
+    self == old self
+  }
+
+  // The cup is then still kept, even in race 1, and there's a new milestone to save it at.
+  claim if self != old self {
+    not @is_cup_unstarted() and @milestone() != (old self).milestone()
+  }
+
+  // No best, ghost or finished race changes.
+  claim @bests == old @bests and @ghost == old @ghost
+  claim @cup.seed == old @cup.seed and @cup.course == old @cup.course
+  claim @cup.start_pencils == old @cup.start_pencils
+  claim @cup.earlier_traces == old @cup.earlier_traces
+  claim every at in 0..4 { @cup.entries[at].is_same_race((old @cup).entries[at]) }
+
   if not @can_start_over() { return }
   @cup.start_over()
   @phase = :ready

@@ -60,12 +60,15 @@ pub type Cup {
     @course == old @course and every at in 0..4 { @entries[at].is_same_race((old @entries)[at]) }
   }
   claim every method except [start_next_race] { @earlier_traces == old @earlier_traces }
+  // Nothing that's done at the start line or in an attempt changes what a start over goes back to.
+  claim every method except [start_next_race] { @start_pencils == old @start_pencils }
   claim every method { @seed == old @seed }
 
 pub Cup is Bytes
 
 pub fn Cup.new(seed: Int) -> Cup {
-  claim result.seed == seed and result.course == :doodle
+  claim result.seed == seed and result.course == :doodle and result.restarts == 0
+  claim result.is_set_up(player_length: 170)
   claim every entry in result.entries {
     entry.run.pencil == Pencil.new()
       and entry.spec_total() == 0s
@@ -81,6 +84,18 @@ pub fn Cup.new(seed: Int) -> Cup {
     Entry { driver: :computer(:prim), run },
   ]
   Cup { seed, course, entries, start_pencils: pencils_of(entries) }
+}
+
+// The race is yet to begin, and has its start pencils, except that the player's is this long.
+pub spec fn Cup.is_set_up(self, player_length: Int) -> Bool {
+  pencils = @start_pencils else return false
+  @trace == Trace.new(@entries[0].earlier) and every at in 0..4 {
+    (run, first) = (@entries[at].run, pencils[at])
+    run.is_at_start()
+      and run.pencil.tip == first.tip
+      and run.pencil.strain == first.strain
+      and run.pencil.length == if at == 0 { player_length } else { first.length }
+  }
 }
 
 fn pencils_of(entries: [Entry; 4]) -> [Pencil; 4] { arrays.map(entries, entry => entry.run.pencil) }
@@ -127,7 +142,7 @@ fn tick_all(edit entries: [Entry; 4]) {
   for edit entry in entries { entry.finish() }
 }
 
-spec fn Entry.is_same_race(self, before: Entry) -> Bool {
+pub spec fn Entry.is_same_race(self, before: Entry) -> Bool {
   @driver == before.driver
     and @earlier == before.earlier
     and @run.sheet.lane == before.run.sheet.lane
@@ -168,6 +183,7 @@ pub fn Cup.start_next_race(edit self) {
   claim every entry in @entries { entry.run.sheet.lane == Lane.new(@course, @seed) }
 
   claim @earlier_traces == old @earlier_traces + [old @trace]
+  claim @is_set_up(player_length: old @entries[0].run.pencil.length)
 
   @course = @next_course() else panic("the cup is over")
   lane = Lane.new(@course, @seed)
@@ -187,7 +203,14 @@ pub fn Cup.can_start_over(self) -> Bool {
 // Gives up this attempt, and sets the race up as it first was. The player's pencil keeps its
 // present length, since it never gets longer.
 pub fn Cup.start_over(edit self) {
-  require @can_start_over()
+  proved require @can_start_over()
+
+  claim @is_set_up(player_length: old @entries[0].run.pencil.length)
+  claim @restarts == old @restarts + 1
+
+  // The attempt leaves nothing in any total, or in the trace that a best and its ghost are made of.
+  claim every at in 0..4 { @entries[at].spec_total() == (old @entries)[at].earlier }
+  claim @trace == Trace.new(old @trace.earlier)
 
   pencils = @start_pencils else panic("this race can't be started over")
   for at, edit entry in @entries {

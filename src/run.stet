@@ -100,13 +100,24 @@ pub spec fn Run.most_ticks_left(self) -> Int {
 
 pub fn Run.new(pencil: Pencil, take lane: Lane) -> Run {
   claim result.pencil == pencil and result.sheet.lane == lane
-  claim result.time == 0s and result.sheet.faults == 0
+  claim result.time == 0s and result.sheet.faults == 0 and result.is_at_start()
   claim result.sheet.cells.all(cell => cell.ink == :blank)
 
   // At 50 ticks a second, that's a tenth of a second for each column, and 21 seconds of stops.
   claim result.most_ticks_left() <= 5 * lane.spans.size + 1050
 
   Run { pencil, sheet: Sheet.new(lane) }
+}
+
+// On the start line with a clean sheet, pressing lightly, with nothing counted and no stop to
+// serve.
+pub spec fn Run.is_at_start(self) -> Bool {
+  (@column, @row) == (start_column, start_row)
+    and (@time, @time_on_cell) == (0s, 0s)
+    and (@sheet.faults, @sharpenings, @snaps) == (0, 0, 0)
+    and @pressure is :light
+    and @stop is none
+    and @sheet.cells.all(cell => cell.ink == :blank)
 }
 
 pub fn Run.is_finished(self) -> Bool { @column >= @sheet.lane.finish_column() }
