@@ -21,10 +21,20 @@ It needs a terminal of at least 80 by 24, and looks best with 256 colors.
 | Enter, P, Q | Goes on, pauses, quits. |
 | C | On the title, continues the kept cup. |
 | B | On the title or the last line-up, lists your best cups. ↑ ↓ choose, Enter races that seed, and B goes back. |
-| R | On the last line-up, starts a new cup on the same seed. |
+| R | While a race is paused, starts it over. On the last line-up, starts a new cup on the same seed. |
 
 Each marked cell outside the lane is a fault, and adds 0.2 seconds. A good plan is to press hard on
 one broad flat in the open, and keep the other faces for the gaps.
+
+## Starting a race over
+Pause, and press R. You're back at that race's start line as you first came to it, and so are the
+rivals and the ghost. Only the attempt that you finish counts, however many you give up.
+
+One thing doesn't come back: a pencil never gets longer, so length that you've lost to a sharpening or
+a snap stays lost, even if you sharpened at the start line. The tip still goes back to its old shape.
+
+Starting over saves the cup. A cup that an older version left in a race or at a start line can be
+started over from its next race on.
 
 ## Kept cups, bests and the ghost
 However you leave, your unfinished cup is kept, until you continue it or start another's first race.
@@ -47,9 +57,10 @@ the screen: which key makes which move, and how the state is drawn, are only tes
 - **Wear.** A step that doesn't snap wears only the face on the paper, three times as much if it's
   pressed hard. Writing never makes the line finer. A roll is an eighth of a turn and changes no
   wear, and rolling to a face with no more wear on it or beside it never broadens the line.
-- **Length.** No pencil gets longer until a new cup begins, and each starts a race as it finished the
-  last. A sharpening takes 15 mm, or what's left above the stub, and leaves a fresh point with no
-  strain. Before the finish, a run refuses one only for a stub or a fresh tip.
+- **Length.** Your pencil never gets longer until a new cup begins. Nor does a rival's, except that
+  starting over gives it the one that it began that race with. Each first comes to a race as it
+  finished the last. A sharpening takes 15 mm, or what's left above the stub, and leaves a fresh point
+  with no strain. Before the finish, a run refuses one only for a stub or a fresh tip.
 - **Faults.** A sheet's faults equal its marked cells outside the lane, however often each was
   marked. Each adds 0.2 seconds to the score. The track chooses the fault's color for just those
   cells of the paper, though getting that color onto the screen is only tested.
@@ -57,8 +68,9 @@ the screen: which key makes which move, and how the state is drawn, are only tes
   full. During a snap or a sharpening a pencil can roll, but can't steer or move on.
 - **Moves.** Each move during a race reaches the player's pencil, and none counts during a pause.
   Apart from a sharpening or a snap, the pressure and the roll change only when they're asked to.
-- **Every race ends,** whatever moves are made, as long as the clock is left to run. That holds for
-  the rivals too. When the player finishes, the line-up comes, and every run in it is finished.
+- **Every race ends,** whatever moves are made, as long as the clock is left to run and the race isn't
+  started over. That holds for the rivals too. When the player finishes, the line-up comes, and every
+  run in it is finished.
 - **The order.** The list for the line-up has each pencil once, tallest first, and those of one height
   go by their time with faults added. The standings have each pencil once, by total time and then by
   height. Each race's score is carried into the total.
@@ -67,6 +79,11 @@ the screen: which key makes which move, and how the state is drawn, are only tes
 - **Continuing.** Once a cup's first race has started, leaving and continuing it gives just the state
   that pausing would, for the rivals and the ghost too. A save's bytes read back as what was saved. A
   kept cup stays until it's continued or a race starts, and a finished one isn't kept.
+- **Starting over.** In a paused race whose start is known, it puts all four pencils on the start line
+  of the same lane, with clean sheets, no time or faults, and light pressure. They're as they first
+  came there, apart from your pencil's length, which doesn't change. Anywhere else it does nothing.
+  The attempt leaves nothing in a total or in the record that a best is made from. No best or ghost
+  changes, and nor does your record of an earlier race, or anyone's total from those races.
 - **Bests.** Within a game, no best is lost, or replaced by anything but a cup on its seed with a lower
   total, or the same total and a taller pencil. A finished cup with a lower total always becomes the
   best. The list has each best once, by total and then by seed.
@@ -80,12 +97,16 @@ the screen: which key makes which move, and how the state is drawn, are only tes
 - How fast a pencil moves, that a stop lasts as long as it should, and that a tie on both time and
   height goes to the player.
 - How the rivals race, the keys, the start line, pausing and quitting.
+- That the rivals and the ghost run just as before once a race is started over, and that a kill at that
+  start line comes back to it.
+- That a save from before races could be started over still opens.
 - That a race waits for a terminal that has stopped taking output.
 - The ghost's path, its times at the gaps, the differences that are shown, and a best's place.
 - The file: when it's written, that it's refused if it's damaged, foreign or in use, and that no best
   is lost to a kill, a power cut, a failing disk or a second game. Those tests use a simulated disk.
-- That with 200 bests the built game shows its title within a second, and keeps a snap if it's killed.
-  That a race stays smooth while it's saved was measured by hand, even with 0.2 seconds for each sync.
+- That with 200 bests the built game shows its title within a second, and keeps a snap or a start
+  over if it's killed. That a race stays smooth while it's saved was measured by hand, even with 0.2
+  seconds for each sync.
 - That with 16 colors or more, nothing else on the track has a fault's color.
 - All that's drawn. The tests read back the track's marks, faults and guide dots, the gauges, and the
   line-up's pencils, figures, drawings and totals. They leave the finer points of the layout free.
