@@ -1,5 +1,4 @@
 // A cup: four pencils race each course in turn, and keep their length and wear between races.
-import arrays
 import bytes { Bytes }
 import ./lane { Course, Lane }
 import ./pencil { Pencil }
@@ -98,7 +97,9 @@ pub spec fn Cup.is_set_up(self, player_length: Int) -> Bool {
   }
 }
 
-fn pencils_of(entries: [Entry; 4]) -> [Pencil; 4] { arrays.map(entries, entry => entry.run.pencil) }
+fn pencils_of(entries: [Entry; 4]) -> [Pencil; 4] {
+  [entries[0].run.pencil, entries[1].run.pencil, entries[2].run.pencil, entries[3].run.pencil]
+}
 
 pub fn Cup.player(self) -> read Run { @entries[0].run }
 
