@@ -48,42 +48,45 @@ game's or is in use, the game says which and exits with 1. If saving fails, play
 screen says so until a save works.
 
 ## What's proved
-These are about the game's rules, for every call that returns. The proofs stop at the keyboard and
-the screen: which key makes which move, and how the state is drawn, are only tested.
-- **The line.** Each step marks just the cells under the tip. The mark is as wide as the face on the
-  paper gives, by its wear, its neighbors' and the whole tip's, and as long as the broader of the
-  faces a quarter turn away. Nothing else in a run marks the sheet, no mark is rubbed out, and none
-  falls off the sheet.
+These rules hold as long as the game doesn't crash or hang. The proofs stop at the keyboard, the screen
+and the disk: which key makes which move, what's drawn, and the save file are only tested.
+- **The line.** Each step marks just the cells under the tip. The mark's width comes from the wear on
+  the face that's on the paper, on its neighbors and on the whole tip. Its length comes from the broader
+  of the two faces a quarter turn away. Nothing else in a race marks the sheet, no mark is rubbed out,
+  and none falls off the sheet.
 - **Wear.** A step that doesn't snap wears only the face on the paper, three times as much if it's
   pressed hard. Writing never makes the line finer. A roll is an eighth of a turn and changes no
   wear, and rolling to a face with no more wear on it or beside it never broadens the line.
 - **Length.** Your pencil never gets longer until a new cup begins. Nor does a rival's, except that
-  starting over gives it the one that it began that race with. Each first comes to a race as it
-  finished the last. A sharpening takes 15 mm, or what's left above the stub, and leaves a fresh point
-  with no strain. Before the finish, a run refuses one only for a stub or a fresh tip.
+  starting over gives a rival back the length that it began that race with. Each pencil comes to the
+  next race as it finished the last. A sharpening takes 15 mm, or what's left above the stub, and leaves
+  a fresh point with no strain. While you're racing, it's refused only for a stub or a fresh tip.
 - **Faults.** A sheet's faults equal its marked cells outside the lane, however often each was
   marked. Each adds 0.2 seconds to the score. The track chooses the fault's color for just those
   cells of the paper, though getting that color onto the screen is only tested.
 - **Snaps.** A point snaps only when it's 1 or 2 wide and pressed hard, and just when its strain is
   full. During a snap or a sharpening a pencil can roll, but can't steer or move on.
-- **Moves.** Each move during a race reaches the player's pencil, and none counts during a pause.
-  Apart from a sharpening or a snap, the pressure and the roll change only when they're asked to.
+- **Moves.** Each move that you make during a race reaches your pencil, and none counts during a pause.
+  While you're racing, the pressure and the roll change only by a move, a sharpening or a snap. That
+  the game never makes a move for you is only tested.
 - **Every race ends,** whatever moves are made, as long as the clock is left to run and the race isn't
-  started over. That holds for the rivals too. When the player finishes, the line-up comes, and every
-  run in it is finished.
-- **The order.** The list for the line-up has each pencil once, tallest first, and those of one height
-  go by their time with faults added. The standings have each pencil once, by total time and then by
-  height. Each race's score is carried into the total.
+  started over. That holds for the rivals too. When you finish, the line-up comes, and every pencil
+  in it has finished.
+- **The order.** The line-up has each pencil once, tallest first, and those of one height go by their
+  time with faults added. The standings have each pencil once, by total time and then by height. Each
+  race's score is carried into the total.
 - **The lanes.** In each race, all four pencils get the lane that's made from the cup's seed and that
   course, and Enter after a cup takes the next seed. What such a lane looks like is only tested.
 - **Continuing.** Once a cup's first race has started, leaving and continuing it gives just the state
   that pausing would, for the rivals and the ghost too. A save's bytes read back as what was saved. A
-  kept cup stays until it's continued or a race starts, and a finished one isn't kept.
-- **Starting over.** In a paused race whose start is known, it puts all four pencils on the start line
-  of the same lane, with clean sheets, no time or faults, and light pressure. They're as they first
-  came there, apart from your pencil's length, which doesn't change. Anywhere else it does nothing.
-  The attempt leaves nothing in a total or in the record that a best is made from. No best or ghost
-  changes, and nor does your record of an earlier race, or anyone's total from those races.
+  finished cup isn't kept. Within a game, a kept cup stays until it's continued or a race starts. That
+  it's still in the save if you leave from a new cup's first start line is only tested.
+- **Starting over.** It works in a paused race, unless an older version began that race, and does
+  nothing anywhere else. All four pencils go back to the start line of the same lane, with clean sheets,
+  no time or faults, and light pressure. They're as they first came there, except that yours gets no
+  length back. None of the attempt's time, faults or path goes into a total, a best or a ghost, but
+  the length that it cost does lower your final height. Your saved bests, the ghost, your earlier
+  races and everyone's totals from those races don't change.
 - **Bests.** Within a game, no best is lost, or replaced by anything but a cup on its seed with a lower
   total, or the same total and a taller pencil. A finished cup with a lower total always becomes the
   best. The list has each best once, by total and then by seed.
