@@ -35,3 +35,41 @@ All of this was on the built game, in a real terminal.
    was removed. The screen says "The cup wasn't saved", and gives the reason only on leaving. No best
    set after that is saved either, which the message doesn't say. NOTES.md has the rule for a replaced
    save. Should the screen give the reason, and should a missing folder be made again?
+
+## 2027-01-08, a second look, where the first review didn't go
+No bug found.
+
+### What was tried
+All but the last of these were on the built game, in a terminal.
+- Two whole cups, on seeds 42 and -7, that were steered, rolled, pressed and sharpened down to a stub.
+  Every race had a false start, and most were also left and continued part way. The same keys were then
+  played straight through against the ghost. Each line-up was the same, every difference was 0.00, and
+  the tie wasn't a new best.
+- Held keys, up to 1,000 a second, with the clock still keeping real time. Other terminals' codes for
+  the arrows and Enter, a paste, broken key codes, Ctrl-S, and shrinking the terminal several times in
+  one race. A `TERM` of dumb, vt100, linux or none, and no colors.
+- A disk that takes 0.5 to 6 seconds for each sync, left by Q, SIGTERM or a closed terminal during a
+  save. The cup was lost only to a signal at 6 seconds. A failed sync or rename was reported.
+- A home folder that's empty, relative, missing, oddly named or linked elsewhere, odd `--save` paths, and
+  a folder or a pipe in the lock file's place. Each one either saved or said that it couldn't.
+- The older game, built from its commit, left at a line-up and at a start line with a sharpening to
+  serve. Both continue here, and R is offered just where it works. The older game refuses this one's
+  save as not its own, and leaves it alone.
+- In a scratch copy, 3,000 cups of random moves on 1,500 large seeds, half of them against a ghost, with
+  about 6,800 start-overs and as many saves that were read back. Nothing panicked or hung.
+
+### For the owner to decide
+Each of these is as NOTES.md says, but could hurt a player. The first review's two are still open.
+1. **Two quick presses of Enter on the title lose the kept cup for good.** With a cup kept in race 2,
+   two presses 30 ms apart, as from a held key, replaced it before the warning could be read. A player
+   who does read the warning can't go back to the title or press C there, and has to quit and run the
+   game again. Should C work at that start line, and should replacing a cup take a key other than Enter?
+2. **On a slow disk a snap is never announced.** The banner waits for the save, but still ends with the
+   snap's one second. It showed for 0.6 seconds with 0.2 seconds for each sync, and not at all with 0.5.
+   The pencil stops and then goes on 6 wide, with no "SNAP! Press S to sharpen". Should the banner stay
+   until it has been shown?
+3. **With no colors, the track is hard to race on.** A thin line of faults, the guide dots, the rivals
+   and the lane's edge are all drawn with the same half blocks. With `NO_COLOR=1`, eight presses of ↑ on
+   seed 1 gave 17 faults by 0:01.64, and the track had one X. Should they have glyphs of their own?
+4. **A race goes on at once after Ctrl-Z and `fg`.** No time passes meanwhile, but there's no moment to
+   get ready, as there is after a terminal that was too small. Should it come back paused?
