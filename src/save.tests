@@ -16,6 +16,12 @@ const first_layout: [u8] = embed "first_layout.save.gz"
 
 pub fn old_save() -> Save { decode(gzip.decompress(first_layout)) }
 
+// The game wrote this before a start line's sharpening outlasted a start over. It's like the one
+// above, except that the pencil was sharpened at race 2's start line.
+const second_layout: [u8] = embed "second_layout.save.gz"
+
+pub fn old_sharpened_save() -> Save { decode(gzip.decompress(second_layout)) }
+
 fn small_save() -> List<u8> {
   var bests = Bests.new()
   _ = bests.offer(made_up_best(1, 1m))

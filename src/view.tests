@@ -3,7 +3,7 @@ import ./cup { Cup }
 import ./drawing
 import ./picture { Paint }
 import ./rival { Rival }
-import ./save { Save, old_save }
+import ./save { Save, old_save, old_sharpened_save }
 import ./screenshot { Screenshot }
 
 // The view on a screen with no terminal.
@@ -775,4 +775,18 @@ test "an older game's cup offers R only from its next race" {
   start_line = game.frame().runs()
   game.false_start()
   expect game.frame().runs() == start_line and game.row(0).starts_with("Race 3 of 5")
+}
+
+test "a save that doesn't say where its pencil was sharpened opens, and starts over as it did" {
+  var game = Game { ..Game.at_title(), app: App.new(9, old_sharpened_save()) }
+  expect game.listed() == ["> 1 18:00.90 4,079 170 mm 4", "", ""]
+
+  game.press("c")
+  expect game.row(0).contains("0:02.00") and game.row(2).contains("Paused")
+
+  (keys, figures) =
+    each(("", "0:52.60 + 509 faults = 2:34.40"), ("r", "0:51.10 + 630 faults = 2:57.10"))
+  game.press(keys)
+  game.race()
+  expect game.row(12).ends_with("You 155 mm {figures}")
 }
