@@ -790,3 +790,14 @@ test "a save that doesn't say where its pencil was sharpened opens, and starts o
   game.race()
   expect game.row(12).ends_with("You 155 mm {figures}")
 }
+
+// Seed 1 has a best, and another cup on it was left at 0:02 in race 2. This game's seed is 9.
+fn Game.with_kept_cup() -> Game { Game { ..Game.at_title(), app: App.new(9, old_save()) } }
+
+test "Enter doesn't get past the warning, from the title or the list" {
+  var game = Game.with_kept_cup()
+  game.press(each("\r\r", "\r".repeat(10), "b\r\r\r"))
+  game.wait(100ms)
+  expect game.row(0).contains("0:00.00") and game.screen().contains("(seed 1, race 2)")
+  expect game.app.save() == old_save()
+}
