@@ -20,11 +20,9 @@ pub type App {
   claim @is_cup_over() or not @is_new_best
   // The ghost is the best on this cup's seed. A cup that beats it is still compared with it.
   claim @is_cup_over() or @ghost == @bests.by_seed.get(@cup.seed)
-  // A kept cup stays until it's continued, or a new cup's first race starts.
+  // A kept cup stays until it's continued.
   claim @kept is none or @is_cup_unstarted()
-  claim every method {
-    @kept == old @kept or (@kept is none and @phase is :racing) or @cup == (old @kept)?.cup
-  }
+  claim every method { @kept == old @kept or @cup == (old @kept)?.cup }
   claim if @phase is :title { @is_cup_unstarted() }
   // The list never hides a cup that's under way.
   claim @choice is none or @phase is :title or @is_cup_over()

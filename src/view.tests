@@ -801,3 +801,21 @@ test "Enter doesn't get past the warning, from the title or the list" {
   expect game.row(0).contains("0:00.00") and game.screen().contains("(seed 1, race 2)")
   expect game.app.save() == old_save()
 }
+
+type Choices = List<u8> where it.size <= 20
+
+test "whatever is pressed, a kept cup is replaced just when that's Y at its warning" (
+  choices: Choices,
+) {
+  set_time_limit(120s)
+  keys = all_keys + ["\r", "b", "c", "y"]
+  var game = Game.with_kept_cup()
+  for choice in choices {
+    key = keys[choice % keys.size]
+    agrees = key == "y" and game.screen().contains("your kept cup (seed 1, race 2)")
+    game.press(key)
+    game.app.tick()
+    expect game.app.save().kept?.cup.course == if agrees { :doodle } else { :margin }
+    if agrees { return }
+  }
+}
