@@ -16,6 +16,7 @@
 9. A best is only ever replaced by a better cup on its seed, and is never lost, even if the game is killed while saving.
 10. An attempt that I give up adds nothing to any time, count of faults, best or ghost.
 11. Starting over never changes the result of a race that I've finished.
+12. A kept cup is only replaced by another when I press Y at its warning.
 
 ## Other rules
 - Three computer rivals race the same lane, each on its own sheet, under the same rules.
@@ -41,7 +42,7 @@
 - With no colors, a fault that's one row high looks like any other mark. The header still counts it.
 - The title offers the kept cup whatever `--seed` says. It comes back at its start line, its line-up, or its race, paused.
 - A cup is kept once its first race has ever started, even if that race is then started over, and not before.
-- One unfinished cup is kept. A new one replaces it when its first race starts, and that start line warns of it. A finished cup can't be continued.
+- One unfinished cup is kept. At the warning that a new one would replace it, I can still roll and set the pressure, which only counts for the new cup. A finished cup can't be continued.
 - A seed's best is the finished cup with the lowest total, then the taller pencil, then the earlier one. A seed's first finished cup is a "New best".
 - The bests are listed by total, and then by seed. The list opens on its first row.
 - The ghost is the seed's best from before this cup, so the last line-up compares a new best with the one that it replaced.

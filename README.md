@@ -19,7 +19,8 @@ It needs a terminal of at least 80 by 24, and looks best with 256 colors.
 | Space | Presses hard, or eases off. Hard is two thirds faster, wears three times as much, and can snap a point that's 1 or 2 wide. |
 | S | Sharpens, for 1.5 seconds and 15 mm. A pencil starts at 170 mm, and is a stub at 50. |
 | Enter, P, Q | Goes on, pauses, quits. |
-| C | On the title, continues the kept cup. |
+| C | On the title, or at the warning that a new cup would replace it, continues the kept cup. |
+| Y | At that warning, starts the race and replaces the kept cup. Enter does nothing there. |
 | B | On the title or the last line-up, lists your best cups. ↑ ↓ choose, Enter races that seed, and B goes back. |
 | R | While a race is paused, starts it over. On the last line-up, starts a new cup on the same seed. |
 
@@ -37,7 +38,7 @@ Starting over saves the cup. A cup that an older version left in a race or at a 
 started over from its next race on.
 
 ## Kept cups, bests and the ghost
-However you leave, your unfinished cup is kept, until you continue it or start another's first race.
+However you leave, your unfinished cup is kept, until you continue it or press Y to replace it.
 Each seed keeps your best finished cup, which then races beside you as a ghost: an olive cross on the
 track, and a G on the progress bar. After each gap, the Ghost reading is your time with faults added,
 less the ghost's, so -0.40 means that you're ahead. Each line-up has that for the race and the cup.
@@ -79,8 +80,9 @@ and the disk: which key makes which move, what's drawn, and the save file are on
   course, and Enter after a cup takes the next seed. What such a lane looks like is only tested.
 - **Continuing.** Once a cup's first race has started, leaving and continuing it gives just the state
   that pausing would, for the rivals and the ghost too. A save's bytes read back as what was saved. A
-  finished cup isn't kept. Within a game, a kept cup stays until it's continued or a race starts. That
-  it's still in the save if you leave from a new cup's first start line is only tested.
+  finished cup isn't kept. Within a game, a kept cup stays until it's continued, or you agree at the
+  warning to replace it. That only Y agrees, and that the cup is still in the save if you leave from
+  the warning, are only tested.
 - **Starting over.** It works in a paused race, unless an older version began that race, and does
   nothing anywhere else. All four pencils go back to the start line of the same lane, with clean sheets,
   no time or faults, and light pressure. They're as they first came there, except that yours gets no

@@ -20,14 +20,15 @@ pub type App {
   claim @is_cup_over() or not @is_new_best
   // The ghost is the best on this cup's seed. A cup that beats it is still compared with it.
   claim @is_cup_over() or @ghost == @bests.by_seed.get(@cup.seed)
-  // A kept cup stays until it's continued.
+  // A kept cup stays until it's continued, or the player agrees to replace it.
   claim @kept is none or @is_cup_unstarted()
-  claim every method { @kept == old @kept or @cup == (old @kept)?.cup }
+  claim every method except [replace_kept] { @kept == old @kept or @cup == (old @kept)?.cup }
   claim if @phase is :title { @is_cup_unstarted() }
   // The list never hides a cup that's under way.
   claim @choice is none or @phase is :title or @is_cup_over()
-  claim if @phase is :title {
-    every at in 0..4 { @cup.entries[at].run.pencil.length == 170 }
+  claim if @phase is :title or @kept is not none {
+    @cup.entries[0].run.pencil.tip.is_fresh()
+      and every at in 0..4 { @cup.entries[at].run.pencil.length == 170 }
   }
   // No line-up shows a run that isn't finished.
   claim if @phase is :line_up { @cup.is_race_over() }
@@ -87,9 +88,29 @@ pub fn App.milestone(self) -> Milestone? {
   Milestone { course: @cup.course, length, restarts: @cup.restarts, is_line_up: @phase is :line_up }
 }
 
-// What C does.
+// Whether this is a start line whose race would replace the kept cup.
+fn App.is_at_warning(self) -> Bool { @phase is :ready and @kept is not none }
+
+// What Y does.
+pub fn App.replace_kept(edit self) {
+  claim if old @phase is :ready and old @kept is not none {
+    @phase is :racing and @kept is none and @cup == old @cup
+  } else {
+    self == old self
+  }
+
+  if @is_at_warning() { (@phase, @kept) = (:racing, none) }
+}
+
+// What C does, on the title or at the warning.
 pub fn App.continue_kept(edit self) {
-  if @phase is not :title or @choice is not none { return }
+  claim if old @choice is none and old @kept is some(kept) {
+    @cup == kept.cup
+  } else {
+    self == old self
+  }
+
+  if @choice is not none { return }
   kept = @kept.take() else return
   @cup = kept.cup
   @ghost = @bests.by_seed.get(@cup.seed)
@@ -183,6 +204,8 @@ pub fn App.go_on(edit self) {
     @cup.seed == best.seed and @phase is :ready
   }
 
+  claim if old @phase is :ready and old @kept is not none { self == old self }
+
   if @choice is some(row) {
     if @bests.listed().get(row) is some(best) { @start_cup(best.seed) }
     return
@@ -190,7 +213,8 @@ pub fn App.go_on(edit self) {
 
   match @phase {
     :title => @phase = :ready
-    :ready | :paused => (@phase, @kept) = (:racing, none)
+    :ready if @is_at_warning() => {}
+    :ready | :paused => @phase = :racing
     :racing => {}
     :line_up if @cup.is_over() => @start_cup(@cup.seed +% 1)
     :line_up => {

@@ -59,6 +59,7 @@ fn handle_events(edit app: App, is_screen_behind: Bool) {
   if is_pressed(:char('b')) { app.toggle_list() }
   if is_pressed(:enter) { app.go_on() }
   if is_pressed(:char('c')) { app.continue_kept() }
+  if is_pressed(:char('y')) { app.replace_kept() }
   if is_pressed(:char('r')) {
     if app.phase is :paused { app.start_over() } else { app.race_again() }
   }
@@ -87,13 +88,12 @@ fn stage(app: App, saving: Status) -> Frame {
       title.draw(edit frame)
       if app.kept is some(kept) { title.draw_offer(edit frame, kept.cup) }
     }
-    :ready => {
-      draw_race(edit frame, app, saving, "Press Enter to start")
-      if app.kept is some(kept) {
-        warning = "Starting replaces your kept cup ({words.seed_and_race(kept.cup)})"
-        draw_banner(edit frame, track_top + 1, warning)
-      }
+    :ready if app.kept is some(kept) => {
+      draw_race(edit frame, app, saving, "Press Y to start, or C to continue your kept cup")
+      warning = "Starting replaces your kept cup ({words.seed_and_race(kept.cup)})"
+      draw_banner(edit frame, track_top + 1, warning)
     }
+    :ready => draw_race(edit frame, app, saving, "Press Enter to start")
     // A shorter pencil isn't announced until it's saved, so killing the game can't undo it.
     :racing if saving.is_busy => draw_race(edit frame, app, saving, none)
     :racing => draw_race(edit frame, app, saving, stop_notice(app.cup.player()))

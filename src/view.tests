@@ -539,11 +539,13 @@ test "a new cup warns at its start line, and replaces the kept one only when it 
 
   var other = game.run_again(5)
   (keys, seed) = each(("\r", 5), ("bc\r", 1))
-  other.press("{keys}c{right} s")
+  other.press("{keys}{right} s")
   expect other.screen().contains(" Starting replaces your kept cup (seed 2, race 1) ")
   expect other.app.cup.seed == seed and other.app.save() == game.app.save()
 
-  other.press("\r")
+  other.press(each("y", "Y"))
+  expect other.app.phase is :racing
+  expect other.run_again(9).row(21) == "C Continue your cup: seed {seed}, race 1."
   expect other.app.save().kept?.cup.seed == seed and not other.screen().contains("replaces")
 }
 
@@ -800,6 +802,36 @@ test "Enter doesn't get past the warning, from the title or the list" {
   game.wait(100ms)
   expect game.row(0).contains("0:00.00") and game.screen().contains("(seed 1, race 2)")
   expect game.app.save() == old_save()
+}
+
+test "the warning names both keys, and C there continues the kept cup as on the title" {
+  var game = Game.with_kept_cup(), from_title = Game.with_kept_cup()
+  game.press(each("\r", "b\r") + "{right} ")
+  expect game.row(2).contains("Press Y to start, or C to continue your kept cup")
+  expect not game.screen().contains("Enter")
+
+  game.press("c")
+  from_title.press("c")
+  expect game.app == from_title.app and game.row(2).contains("Paused")
+  expect game.app.cup.player().pressure == :light
+  game.race()
+  expect game.row(2).ends_with("0:51.10 + 630 faults = 2:57.10")
+}
+
+test "at any other start line, Y and C do nothing, and Enter starts the race" {
+  var game = Game.new()
+  match each("race 1", "started over", "race 2") {
+    "started over" => game.press("\rpr")
+    "race 2" => {
+      game.race()
+      game.press("\r")
+    }
+    else => {}
+  }
+
+  game.expect_ignored("yc")
+  game.press("\r")
+  expect game.app.phase is :racing
 }
 
 type Choices = List<u8> where it.size <= 20
