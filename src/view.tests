@@ -851,3 +851,35 @@ test "whatever is pressed, a kept cup is replaced just when that's Y at its warn
     if agrees { return }
   }
 }
+
+fn Game.expect_fresh_point(edit self, length: Int) {
+  screen = @screen()
+  expect screen.contains("←  1  1  1  1  1  1  1  1  →") and screen.contains("{length} mm")
+  expect screen.contains("Pressure light") and screen.contains("Press Enter to start")
+}
+
+test "a sharpening at the start line is paid for once, however often its race is started over" {
+  var game = Game.new()
+  game.race()
+  game.press("\r")
+  for _ in 0..8 {
+    game.press("s\rpr")
+    game.expect_fresh_point(155)
+  }
+
+  game.press("\r")
+  for _ in 0..150 { game.app.tick() }
+  game = game.run_again(9)
+  game.press("cr")
+  game.expect_fresh_point(155)
+  game.race()
+  expect game.row(12).ends_with("0:52.60 + 509 faults = 2:34.40")
+  expect game.row(22) == "Cup 1. Dash 1:12.54 2. Miser 1:17.94 3. Prim 1:34.10 4. You 4:09.30"
+
+  // It doesn't carry over to the next race.
+  game.press("\r")
+  worn_start = game.frame().runs()
+  game.press("\rpr")
+  expect game.frame().runs() == worn_start and game.screen().contains("6 wide")
+  expect game.app.cup.player().stop is none
+}
