@@ -1,5 +1,7 @@
 import ./lane { Course, Lane }
 import ./pencil { Pencil }
+import ./run { Stop }
+import ./tip { Tip }
 
 // From the start line to the line-up, pressing nothing.
 fn App.race(edit self) {
@@ -72,5 +74,60 @@ test "a cup that's left and continued after every step goes on as one that's onl
     paused.play(starts_over, move, 10 * Int(tens) + 1)
     continued.play(starts_over, move, 10 * Int(tens) + 1)
     if paused.cup.is_over() { return }
+  }
+}
+
+// A wait is in ticks. A few of them are too short to finish a race.
+type Action = make(Move) | wait(u8) | leave
+type Actions = List<Action> where it.size <= 5
+
+// What's done at the start line, and then in the race. Each Bool is whether that ends in a
+// sharpening, which would seldom be drawn otherwise.
+data Attempt { at_line: (Actions, Bool), in_race: (Actions, Bool) }
+
+fn all_of(drawn: (Actions, Bool)) -> List<Action> {
+  if drawn.1 { drawn.0 + [Action.make(:sharpen)] } else { drawn.0 }
+}
+
+fn App.perform(edit self, action: Action) {
+  match action {
+    :make(move) => @act(move)
+    :wait(ticks) => for _ in 0..ticks { @tick() }
+    :leave => {
+      self = App.new(0, save.decode(save.encode(@save())))
+      @continue_kept()
+      if @phase is :paused { @go_on() }
+    }
+  }
+}
+
+test "starting over keeps the player's length, and just the sharpening made at the start line" (
+  attempts: [Attempt; 3],
+) {
+  set_time_limit(120s)
+  var app = App.new(1), has_paid = false
+  app.go_on()
+  app.race()
+  app.go_on()
+  first = app.cup
+  for attempt in attempts {
+    (at_line, in_race) = (all_of(attempt.at_line), all_of(attempt.in_race))
+    for action in at_line { app.perform(action) }
+    has_paid = has_paid or at_line.has(:make(:sharpen))
+    app.go_on()
+    for action in in_race { app.perform(action) }
+    length = app.cup.player().pencil.length
+    app.pause()
+    app.start_over()
+
+    (back, worn) = (app.cup.player(), first.player().pencil)
+    expect back.pencil.length == length and app.cup.entries[1..] == first.entries[1..]
+    if has_paid {
+      expect back.pencil.tip == Tip {} and back.pencil.strain == 0
+      expect back.stop == Stop { delay: :sharpening, left: 1500ms }
+    } else {
+      expect back.pencil.tip == worn.tip and back.pencil.strain == worn.strain
+      expect back.stop is none
+    }
   }
 }
