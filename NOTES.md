@@ -1,8 +1,7 @@
 # Notes
 
 ## Open questions about the spec
-- **Does starting over give back the length that I lost to a sharpening or a snap, in that attempt or at its start line?** No. The ticket asks for "the pencils as they were then", but rule 2 says that my pencil never gets longer, and it wins. My wear, roll and strain go back, and my length stays as it is, even if that leaves a stub with a worn tip. A best has that shorter height.
-- **Do the rivals get their length back?** Yes, or they couldn't run the race just as before. Their lengths show only at line-ups, so none is ever seen to grow.
+None.
 
 ## Rules that must always hold
 1. The width of my line comes from the worn shape of my tip and its current roll, and from nothing else.
@@ -17,6 +16,8 @@
 10. An attempt that I give up adds nothing to any time, count of faults, best or ghost.
 11. Starting over never changes the result of a race that I've finished.
 12. A kept cup is only replaced by another when I press Y at its warning.
+13. Starting over never changes my pencil's length, and never takes away a sharpening that I made at that start line.
+14. Starting over gives a rival the length that it began that race with, so none is ever longer than at the last line-up.
 
 ## Other rules
 - Three computer rivals race the same lane, each on its own sheet, under the same rules.
@@ -33,8 +34,9 @@
 - During a snap or a sharpening the pencil can roll but not steer, and its pressure goes back to light.
 - Length, wear, roll and strain carry over from race to race. A new cup has new pencils. After a cup, Enter takes the next seed, and R the same one.
 - At the start line a player can roll, set the pressure and sharpen. A sharpening's time is served when the race starts.
-- R in a paused race goes back to its start line, as often as I like. All but my pencil's length is as it was when I first came there, before I rolled, pressed or sharpened. The rivals and the ghost then run just as before.
+- R in a paused race goes back to its start line, as often as I like. All but my pencil's length is as it was when I first came there, before I rolled or pressed. If I've sharpened at that start line, I have the fresh point instead, with its 1.5 seconds to serve once. The rivals and the ghost then run just as before.
 - A race that was left, in it or at its start line, by a game from before R could start one over, can't be started over. The pause banner names R only where it works.
+- If an older game left a race after a sharpening at its start line, starting that race over brings back the worn tip.
 - When the player finishes, the rivals' races are played out at once.
 - Pencils of one height line up by their time in that race, with faults added. A tie for the cup goes to the taller pencil, and then to the player.
 - A terminal that becomes too small pauses the race.

@@ -32,10 +32,11 @@ Pause, and press R. You're back at that race's start line as you first came to i
 rivals and the ghost. Only the attempt that you finish counts, however many you give up.
 
 One thing doesn't come back: a pencil never gets longer, so length that you've lost to a sharpening or
-a snap stays lost, even if you sharpened at the start line. The tip still goes back to its old shape.
+a snap stays lost. The tip goes back to its old shape, unless you've sharpened at that start line. Then
+every attempt has the fresh point, and serves its 1.5 seconds, at no more cost in length.
 
-Starting over saves the cup. A cup that an older version left in a race or at a start line can be
-started over from its next race on.
+Starting over saves the cup. A race that an older version left under way, or at its start line, starts
+over as it did in that version: without the sharpening that you'd made, or not at all.
 
 ## Kept cups, bests and the ghost
 However you leave, your unfinished cup is kept, until you continue it or press Y to replace it.
@@ -86,7 +87,8 @@ and the disk: which key makes which move, what's drawn, and the save file are on
 - **Starting over.** It works in a paused race, unless an older version began that race, and does
   nothing anywhere else. All four pencils go back to the start line of the same lane, with clean sheets,
   no time or faults, and light pressure. They're as they first came there, except that yours gets no
-  length back. None of the attempt's time, faults or path goes into a total, a best or a ghost, but
+  length back, and keeps a sharpening that you made at that start line, with 1.5 seconds to serve.
+  None of the attempt's time, faults or path goes into a total, a best or a ghost, but
   the length that it cost does lower your final height. Your saved bests, the ghost, your earlier
   races and everyone's totals from those races don't change.
 - **Bests.** Within a game, no best is lost, or replaced by anything but a cup on its seed with a lower
@@ -104,7 +106,7 @@ and the disk: which key makes which move, what's drawn, and the save file are on
 - How the rivals race, the keys, the start line, pausing and quitting.
 - That the rivals and the ghost run just as before once a race is started over, and that a kill at that
   start line comes back to it.
-- That a save from before races could be started over still opens.
+- That a save from either of the two older versions still opens.
 - That a race waits for a terminal that has stopped taking output.
 - The ghost's path, its times at the gaps, the differences that are shown, and a best's place.
 - The file: when it's written, that it's refused if it's damaged, foreign or in use, and that no best

@@ -158,7 +158,15 @@ pub fn App.act(edit self, move: Move) {
 
   claim if old @phase is :paused { self == old self }
 
-  if @phase is :racing or (@phase is :ready and move is not :up | :down) { @cup.act(move) }
+  // Length that's spent at the start line buys a point for the whole race, and no other length
+  // does.
+  spec length = (old @cup).entries[0].run.pencil.length
+  claim @cup.is_sharpened_at_start
+    == (old @cup.is_sharpened_at_start
+      or (old @phase is :ready and @cup.entries[0].run.pencil.length < length))
+
+  if @phase is :racing { @cup.act(move) }
+  if @phase is :ready and move is not :up | :down { @cup.get_ready(move) }
 }
 
 pub fn App.tick(edit self) {
@@ -237,6 +245,10 @@ pub fn App.start_over(edit self) {
   } else {
     self == old self
   }
+
+  // It never changes the player's length, or takes away a sharpening from the start line.
+  claim @cup.entries[0].run.pencil.length == attempt.pencil.length
+  claim @cup.is_sharpened_at_start == old @cup.is_sharpened_at_start
 
   // The cup is then still kept, even in race 1, and there's a new milestone to save it at.
   claim if self != old self {

@@ -4,6 +4,7 @@ import ./lane { Course, Lane }
 import ./pencil { Pencil }
 import ./rival { Rival }
 import ./run { Move, Run }
+import ./tip
 import ./trace { Trace }
 
 pub type Driver = player | computer(Rival)
@@ -36,6 +37,7 @@ pub type Cup {
   // The pencils as they first came to this race's start line. An older game's save has none.
   pub readonly start_pencils: [Pencil; 4]? = none,
   pub readonly restarts: Size = 0,  // how often any of its races has been started over
+  pub readonly is_sharpened_at_start: Bool = false,  // the player's pencil, for this race
 }
   // Each race has one trace, which ends with the player's own time, faults and total.
   claim @earlier_traces.size == Int(@course) and @trace.earlier == @entries[0].earlier
@@ -59,15 +61,18 @@ pub type Cup {
     @course == old @course and every at in 0..4 { @entries[at].is_same_race((old @entries)[at]) }
   }
   claim every method except [start_next_race] { @earlier_traces == old @earlier_traces }
-  // Nothing that's done at the start line or in an attempt changes what a start over goes back to.
+  // Only a sharpening at the start line changes what a start over goes back to.
   claim every method except [start_next_race] { @start_pencils == old @start_pencils }
+  claim every method except [start_next_race, get_ready] {
+    @is_sharpened_at_start == old @is_sharpened_at_start
+  }
   claim every method { @seed == old @seed }
 
 pub Cup is Bytes
 
 pub fn Cup.new(seed: Int) -> Cup {
   claim result.seed == seed and result.course == :doodle and result.restarts == 0
-  claim result.is_set_up(player_length: 170)
+  claim result.is_set_up(player_length: 170) and not result.is_sharpened_at_start
   claim every entry in result.entries {
     entry.run.pencil == Pencil.new()
       and entry.spec_total() == 0s
@@ -85,14 +90,16 @@ pub fn Cup.new(seed: Int) -> Cup {
   Cup { seed, course, entries, start_pencils: pencils_of(entries) }
 }
 
-// The race is yet to begin, and has its start pencils, except that the player's is this long.
+// The race is yet to begin, and has its start pencils, except that the player's is this long, and
+// has a new point if it was sharpened at the start line.
 pub spec fn Cup.is_set_up(self, player_length: Int) -> Bool {
   pencils = @start_pencils else return false
   @trace == Trace.new(@entries[0].earlier) and every at in 0..4 {
+    is_sharpened = at == 0 and @is_sharpened_at_start
     (run, first) = (@entries[at].run, pencils[at])
-    run.is_at_start()
-      and run.pencil.tip == first.tip
-      and run.pencil.strain == first.strain
+    run.is_at_start(is_sharpened)
+      and run.pencil.tip == (if is_sharpened { tip.Tip {} } else { first.tip })
+      and run.pencil.strain == (if is_sharpened { 0 } else { first.strain })
       and run.pencil.length == if at == 0 { player_length } else { first.length }
   }
 }
@@ -116,6 +123,21 @@ pub fn Cup.act(edit self, move: Move) {
   claim @entries[0].run.most_ticks_left() <= (old @entries)[0].run.most_ticks_left()
 
   @entries[0].run.act(move)
+}
+
+// A move at the start line. A sharpening there belongs to the race, and not to one attempt.
+pub fn Cup.get_ready(edit self, move: Move) {
+  claim @entries[0].run == (old @entries)[0].run.after_move(move)
+  claim every at in 1..4 { @entries[at] == (old @entries)[at] }
+
+  spec held = (old @entries)[0].run.pencil
+  spec sharpens = move is :sharpen and held.length > 50 and not held.tip.is_fresh()
+  claim @is_sharpened_at_start
+    == (old @is_sharpened_at_start or (sharpens and not (old @entries)[0].run.is_finished()))
+
+  sharpenings = @player().sharpenings
+  @act(move)
+  if @player().sharpenings > sharpenings { @is_sharpened_at_start = true }
 }
 
 // Once the player has finished, the rivals finish at once, so that nobody has to wait for them.
@@ -184,7 +206,7 @@ pub fn Cup.start_next_race(edit self) {
   claim every entry in @entries { entry.run.sheet.lane == Lane.new(@course, @seed) }
 
   claim @earlier_traces == old @earlier_traces + [old @trace]
-  claim @is_set_up(player_length: old @entries[0].run.pencil.length)
+  claim @is_set_up(player_length: old @entries[0].run.pencil.length) and not @is_sharpened_at_start
 
   @course = @next_course() else panic("the cup is over")
   lane = Lane.new(@course, @seed)
@@ -195,6 +217,7 @@ pub fn Cup.start_next_race(edit self) {
 
   @earlier_traces.push(replace(edit @trace, Trace.new(@entries[0].earlier)))
   @start_pencils = pencils_of(@entries)
+  @is_sharpened_at_start = false
 }
 
 pub fn Cup.can_start_over(self) -> Bool {
@@ -202,7 +225,7 @@ pub fn Cup.can_start_over(self) -> Bool {
 }
 
 // Gives up this attempt, and sets the race up as it first was. The player's pencil keeps its
-// present length, since it never gets longer.
+// present length, since it never gets longer, and any sharpening that it had at the start line.
 pub fn Cup.start_over(edit self) {
   proved require @can_start_over()
 
@@ -216,7 +239,11 @@ pub fn Cup.start_over(edit self) {
   pencils = @start_pencils else panic("this race can't be started over")
   for at, edit entry in @entries {
     pencil = if at == 0 { entry.run.pencil.restored(pencils[at]) } else { pencils[at] }
-    entry.run = Run.new(pencil, entry.run.sheet.lane)
+    entry.run = if at == 0 and @is_sharpened_at_start {
+      Run.sharpened(pencil, entry.run.sheet.lane)
+    } else {
+      Run.new(pencil, entry.run.sheet.lane)
+    }
   }
 
   @trace = Trace.new(@entries[0].earlier)

@@ -100,7 +100,7 @@ pub spec fn Run.most_ticks_left(self) -> Int {
 
 pub fn Run.new(pencil: Pencil, take lane: Lane) -> Run {
   claim result.pencil == pencil and result.sheet.lane == lane
-  claim result.time == 0s and result.sheet.faults == 0 and result.is_at_start()
+  claim result.time == 0s and result.sheet.faults == 0 and result.is_at_start(is_sharpened: false)
   claim result.sheet.cells.all(cell => cell.ink == :blank)
 
   // At 50 ticks a second, that's a tenth of a second for each column, and 21 seconds of stops.
@@ -109,14 +109,28 @@ pub fn Run.new(pencil: Pencil, take lane: Lane) -> Run {
   Run { pencil, sheet: Sheet.new(lane) }
 }
 
-// On the start line with a clean sheet, pressing lightly, with nothing counted and no stop to
-// serve.
-pub spec fn Run.is_at_start(self) -> Bool {
+// A run that begins with a sharpening whose length has been spent already.
+pub fn Run.sharpened(pencil: Pencil, take lane: Lane) -> Run {
+  claim result.sheet.lane == lane and result.is_at_start(is_sharpened: true)
+  claim result.pencil.length == pencil.length
+  claim result.pencil.tip == tip.Tip {} and result.pencil.strain == 0
+
+  Run {
+    pencil: pencil.restored(Pencil.new()),
+    sheet: Sheet.new(lane),
+    stop: Stop { delay: :sharpening, left: Delay.sharpening.time },
+    sharpenings: 1,
+  }
+}
+
+// On the start line with a clean sheet, pressing lightly, with nothing to count or serve but that
+// one sharpening, if there is one.
+pub spec fn Run.is_at_start(self, is_sharpened: Bool) -> Bool {
   (@column, @row) == (start_column, start_row)
     and (@time, @time_on_cell) == (0s, 0s)
-    and (@sheet.faults, @sharpenings, @snaps) == (0, 0, 0)
+    and (@sheet.faults, @sharpenings, @snaps) == (0, if is_sharpened { 1 } else { 0 }, 0)
     and @pressure is :light
-    and @stop is none
+    and @stop == (if is_sharpened { Stop { delay: :sharpening, left: 1500ms } } else { none })
     and @sheet.cells.all(cell => cell.ink == :blank)
 }
 

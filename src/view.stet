@@ -5,7 +5,7 @@ import ./app { App }
 import ./best_list
 import ./dashboard
 import ./line_up
-import ./run { Move, Run }
+import ./run { Move }
 import ./saver { Status }
 import ./title
 import ./track
@@ -88,22 +88,9 @@ fn stage(app: App, saving: Status) -> Frame {
       title.draw(edit frame)
       if app.kept is some(kept) { title.draw_offer(edit frame, kept.cup) }
     }
-    :ready if app.kept is some(kept) => {
-      draw_race(edit frame, app, saving, "Press Y to start, or C to continue your kept cup")
-      warning = "Starting replaces your kept cup ({words.seed_and_race(kept.cup)})"
-      draw_banner(edit frame, track_top + 1, warning)
-    }
-    :ready => draw_race(edit frame, app, saving, "Press Enter to start")
-    // A shorter pencil isn't announced until it's saved, so killing the game can't undo it.
-    :racing if saving.is_busy => draw_race(edit frame, app, saving, none)
-    :racing => draw_race(edit frame, app, saving, stop_notice(app.cup.player()))
-    :paused if app.can_start_over() => draw_race(
-      edit frame,
-      app,
-      saving,
-      "Paused. Press Enter to go on, or R to start this race over",
-    )
-    :paused => draw_race(edit frame, app, saving, "Paused. Press Enter to go on")
+    :ready => draw_race(edit frame, app, saving, start_banner(app))
+    :racing => draw_race(edit frame, app, saving, race_banner(app, saving))
+    :paused => draw_race(edit frame, app, saving, pause_banner(app))
     :line_up => draw_line_up(edit frame, app)
   }
 
@@ -116,7 +103,7 @@ fn stage(app: App, saving: Status) -> Frame {
   frame
 }
 
-fn draw_race(edit frame: Frame, app: App, saving: Status, banner: Str?) {
+fn draw_race(edit frame: Frame, app: App, saving: Status, banner: [Text]) {
   cup = app.cup
   ghost_spot = app.ghost_trace().map(ghost => ghost.spot_at(cup.player().time))
   dashboard.draw_header(edit frame, cup, ghost_spot)
@@ -126,12 +113,10 @@ fn draw_race(edit frame: Frame, app: App, saving: Status, banner: Str?) {
     dashboard.draw_difference(edit frame, gauges_top, difference)
   }
 
-  if banner is some(text) { draw_banner(edit frame, track_top, text) }
-}
-
-fn draw_banner(edit frame: Frame, row: Int, text: Str) {
-  left = (stage_columns - text.char_count()) / 2 - 1
-  frame.put(left, row, " {text} ", Style { bold: true, reverse: true })
+  for row, text in banner {
+    left = (stage_columns - text.char_count()) / 2 - 1
+    frame.put(left, track_top + row, " {text} ", Style { bold: true, reverse: true })
+  }
 }
 
 fn draw_line_up(edit frame: Frame, app: App) {
@@ -146,11 +131,31 @@ fn draw_line_up(edit frame: Frame, app: App) {
   }
 }
 
-fn stop_notice(run: Run) -> Str? {
-  match try run.stop?.delay {
-    :sharpening => "Sharpening…"
-    :snapped => if run.pencil.is_stub() { "SNAP!" } else { "SNAP! Press S to sharpen" }
+fn start_banner(app: App) -> List<Text> {
+  kept = app.kept else return ["Press Enter to start"]
+  [
+    "Press Y to start, or C to continue your kept cup",
+    "Starting replaces your kept cup ({words.seed_and_race(kept.cup)})",
+  ]
+}
+
+fn race_banner(app: App, saving: Status) -> List<Text> {
+  // A shorter pencil isn't announced until it's saved, so killing the game can't undo it.
+  if saving.is_busy { return [] }
+  run = app.cup.player()
+  stop = run.stop else return []
+  match stop.delay {
+    :sharpening => ["Sharpening…"]
+    :snapped => if run.pencil.is_stub() { ["SNAP!"] } else { ["SNAP! Press S to sharpen"] }
   }
+}
+
+fn pause_banner(app: App) -> List<Text> {
+  if not app.can_start_over() { return ["Paused. Press Enter to go on"] }
+  [
+    "Paused. Press Enter to go on, or R to start this race over",
+    "If you start over, lost length won't come back",
+  ]
 }
 
 fn key_help(app: App) -> Text {

@@ -716,11 +716,10 @@ test "starting over undoes the getting ready, and clears the difference from the
   expect game.app.cup.player().pencil.tip.roll == 1 and game.app.cup.player().pressure == :hard
 }
 
-test "starting over brings back a tip that was sharpened away, but not its length" {
-  keys = each("s\r", "\rs")
+test "starting over brings back a tip that was sharpened away in the race, but not its length" {
   var game = Game.new()
   game.race()
-  game.press("\r{keys}pr")
+  game.press("\r\rspr")
   expect game.screen().contains("←  2  2  4  6  4  2  2  2  →") and game.screen().contains("155 mm")
   game.race()
   expect game.row(12).ends_with("You 155 mm 0:51.10 + 630 faults = 2:57.10")
@@ -765,6 +764,7 @@ test "an older game's cup offers R only from its next race" {
   var game = Game { ..Game.at_title(), app: App.new(9, old_save()) }
   game.press("c")
   expect game.row(2).contains("Press Enter to go on") and not game.row(2).contains(" R ")
+  expect not game.screen().contains("lost length")
   game.expect_ignored("r")
 
   game.race()
@@ -882,4 +882,24 @@ test "a sharpening at the start line is paid for once, however often its race is
   game.press("\rpr")
   expect game.frame().runs() == worn_start and game.screen().contains("6 wide")
   expect game.app.cup.player().stop is none
+}
+
+test "a pause warns that length stays lost, and a later start line's sharpening outlasts a snap" {
+  var game = Game.new()
+  game.race()
+  game.press("\r\r")
+  game.wait(1s)
+  game.press("sp")
+  expect game.row(3).contains("lost length won't come back")
+
+  game.press("r")
+  expect game.screen().contains("←  2  2  4  6  4  2  2  2  →") and game.screen().contains("155 mm")
+
+  game.press("s \r")
+  game.wait(2300ms)
+  expect game.screen().contains("SNAP!")
+  game.press("pr")
+  game.expect_fresh_point(135)
+  game.race()
+  expect game.screen().contains("135 mm   0:52.60 + 509 faults  = 2:34.40")
 }
