@@ -1,13 +1,15 @@
 // These tests run whole games, one after another or at once, on a simulated machine.
+import io
 import extra/tui
 import server/scenarios {
-  HostProcess, power_loss, read_file_bytes, set_disk_fault, start_command, wait, write_file,
+  HostProcess, main_host, power_loss, read_file_bytes, set_disk_fault, start_command, wait,
+  write_file,
 }
 import ./app { App }
 import ./bests { Bests, made_up_best }
 import ./lane { Course }
 import ./main as program
-import ./save { Save, sample_save }
+import ./save { Save, old_save, sample_save }
 
 fn screen(game: HostProcess) -> Text {
   var pane = tui.Pane.new(80, 24, 0)
@@ -259,5 +261,26 @@ test "no best is lost, whenever the game is killed or its disk fails" with scena
     found = on_disk()
     expect [7, 8].all(seed => found.bests.by_seed.get(seed)?.total() == 20m)
     expect found.bests.by_seed.has(1) != (found.kept?.cup.course == :fine_print)
+  })
+}
+
+test "the next save makes a removed folder again, with the cup, the bests and the lock"
+    with scenarios {
+  contents = save.encode(Save { bests: old_save().bests })
+  scenarios.run(program.main, autostart: false, () => {
+    write_file("stub/save", contents)
+    first = start_game("--seed 9 --save stub/save")
+    press(first, "\r\r", "0:01.")
+    main_host().run_function(() => io.remove_tree("stub") catch e { panic("{e}") })
+    press(first, "s", "155 mm")
+    expect not screen(first).contains("saved")
+    expect refusal_of("stub/save") == "stub: stub/save is in use by another game"
+    first.signal(:kill)
+
+    second = start_game("--save stub/save")
+    expect screen(second).contains("Continue your cup: seed 9, race 1.")
+    press(second, "b", "18:00.90")
+    press(second, "bc", "155 mm")
+    quit(second)
   })
 }
