@@ -95,3 +95,69 @@ test "a game that had no lock never overwrites another's bests" {
   unlocked.write(with_bests(1))
   expect unlocked.failure?.reason == reason and on_disk("save") == with_bests(2)
 }
+
+// What can happen between two saves.
+type Mishap =
+  | remove_folder
+  | move_folder
+  | remove_save
+  | remove_lock
+  | replace_save
+  | open_other_game
+  | close_other_game
+
+// Each has the mishaps before a save, and whether that save has anything new.
+type Rounds = List<(List<Mishap>, Bool)> where it.size <= 6
+
+test "whatever befalls its folder, a save is written and locked unless it's now another's" (
+  rounds: Rounds,
+) {
+  theirs = with_bests(9)
+  write_bests("home/stub/save", 1)
+  var file = open("home/stub/save"), count = 1
+  var other: SaveFile? = none, is_taken = false, is_replaced = false
+  for (mishaps, has_news) in rounds {
+    for mishap in mishaps {
+      match mishap {
+        :remove_folder | :move_folder => {
+          io.remove_tree("moved")
+          if mishap is :move_folder and io.exists("home") { io.rename("home", "moved") }
+          io.remove_tree("home")
+          (is_taken, is_replaced) = (false, false)
+        }
+        :remove_save => {
+          io.remove("home/stub/save")
+          is_replaced = false
+        }
+        :remove_lock => {
+          io.remove("home/stub/save.lock")
+          is_taken = false
+        }
+        :replace_save => {
+          io.make_folders("home/stub")
+          io.save("home/stub/save", save.encode(theirs))
+          is_replaced = true
+        }
+        :open_other_game => {
+          other = open("home/stub/save") catch Refusal(_) { continue }
+          is_taken = true
+        }
+        :close_other_game => {
+          _ = other.take()
+          is_taken = false
+        }
+      }
+    }
+
+    if has_news { count += 1 }
+    before = Fs.files.get("home/stub/save")
+    file.write(with_bests(count))
+    if is_taken or is_replaced {
+      expect file.failure?.reason == if is_taken { :busy } else { :changed }
+      expect Fs.files.get("home/stub/save") == before
+    } else {
+      expect file.failure is none and on_disk("home/stub/save") == with_bests(count)
+      expect open("home/stub/save") fails Refusal.in_use
+    }
+  }
+}
