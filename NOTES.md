@@ -54,6 +54,7 @@ None.
 - The cup is saved when its first race starts, at each line-up, whenever my pencil gets shorter or I start a race over, and on leaving.
 - A race doesn't wait for a slow disk. A snap or a sharpening is announced, and the new length shown, once its save has ended. A line-up, and the start line that R goes back to, wait up to 2 seconds for their saves.
 - A save that can't be read is refused like a damaged one. One that can't be written, even from the start, only makes saving fail.
-- If something else replaces the save during a game, it's left alone, and saving fails.
+- If something else replaces the save during a game, it's left alone, and saving fails. So it does for as long as another game has taken the save.
+- If the save, its lock file or its folder is removed or moved during a game, the next save makes them again, even if it has nothing new, as on leaving from the title. A folder that was reached through a link is made again where the link led, but no link is.
 - With no HOME and no `--save`, the game says so and exits with 1.
 - A failed save doesn't change the exit code.

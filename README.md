@@ -46,8 +46,8 @@ less the ghost's, so -0.40 means that you're ahead. Each line-up has that for th
 
 The save is `~/.local/share/stub/save`, or the file that `--save` names. An empty file beside it, whose
 name ends in `.lock`, keeps a second game out, and can stay there. If the save is damaged, isn't this
-game's or is in use, the game says which and exits with 1. If saving fails, play goes on, and the
-screen says so until a save works.
+game's or is in use, the game says which and exits with 1. If its folder is removed during a game, the
+next save makes it again. If saving fails, play goes on, and the screen says so until a save works.
 
 ## What's proved
 These rules hold as long as the game doesn't crash or hang. The proofs stop at the keyboard, the screen
@@ -109,8 +109,9 @@ and the disk: which key makes which move, what's drawn, and the save file are on
 - That a save from either of the two older versions still opens.
 - That a race waits for a terminal that has stopped taking output.
 - The ghost's path, its times at the gaps, the differences that are shown, and a best's place.
-- The file: when it's written, that it's refused if it's damaged, foreign or in use, and that no best
-  is lost to a kill, a power cut, a failing disk or a second game. Those tests use a simulated disk.
+- The file: when it's written, that it's refused if it's damaged, foreign or in use, that no best
+  is lost to a kill, a power cut, a failing disk or a second game, and that the next save makes up for
+  a removed folder. Those tests use a simulated disk.
 - That with 200 bests the built game shows its title within a second, and keeps a snap or a start
   over if it's killed. That a race stays smooth while it's saved was measured by hand, even with 0.2
   seconds for each sync.

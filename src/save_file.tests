@@ -161,3 +161,14 @@ test "whatever befalls its folder, a save is written and locked unless it's now 
     }
   }
 }
+
+test "a save with nothing new still comes back, even if a link leads to its removed folder" {
+  write_bests("stub/save", 2)
+  file_details.make_symlink("stub/save", "link")
+  var file = open(each<Path>("stub/save", "link"))
+  io.remove_tree("stub")
+  file.write(with_bests(2))
+  expect on_disk("stub/save") == with_bests(2)
+  expect open("stub/save") fails Refusal.in_use
+  expect file.failure is none
+}
