@@ -47,7 +47,8 @@ less the ghost's, so -0.40 means that you're ahead. Each line-up has that for th
 The save is `~/.local/share/stub/save`, or the file that `--save` names. An empty file beside it, whose
 name ends in `.lock`, keeps a second game out, and can stay there. If the save is damaged, isn't this
 game's or is in use, the game says which and exits with 1. If its folder is removed during a game, the
-next save makes it again. If saving fails, play goes on, and the screen says so until a save works.
+next save makes it again. If saving fails, play goes on. Until a save works, the screen says that the
+cup and bests aren't saved, and a pause says why.
 
 ## What's proved
 These rules hold as long as the game doesn't crash or hang. The proofs stop at the keyboard, the screen

@@ -93,6 +93,9 @@ pub fn main() -> u8 {
   }
 
   exit_code = play(options.seed else Random.below(seed_count), edit file)
-  if file.failure is some(failure) { Log.line("stub: the cup wasn't saved: {failure}") }
+  if file.failure is some(failure) {
+    Log.line("stub: the cup wasn't saved, and nor were the bests: {failure}")
+  }
+
   exit_code
 }

@@ -1,12 +1,14 @@
 // Saves during a game. The writing is done by a task of its own, so that a race doesn't wait for
 // it.
+import system { FsError }
 import tasks
 import ./app { App, Milestone }
 import ./save { Save }
 import ./save_file { SaveFile }
 
 // `is_busy` is true from when a save is asked for until the latest one has worked or failed.
-pub data Status { is_busy: Bool = false, has_failed: Bool = false }
+// `failure` is why the last one to end failed, if it did.
+pub data Status { is_busy: Bool = false, failure: FsError? = none }
 
 // Woken when a save is asked for, and when one ends.
 pub const changed = tasks.Notify.new()
@@ -52,8 +54,8 @@ fn Outbox.next(edit self) -> Save? {
   if replace(edit @is_due, false) { @current } else { none }
 }
 
-fn Outbox.report(edit self, has_failed: Bool) {
-  @state = Status { is_busy: @is_due, has_failed }
+fn Outbox.report(edit self, failure: FsError?) {
+  @state = Status { is_busy: @is_due, failure }
   changed.wake_all()
 }
 
@@ -71,7 +73,7 @@ pub fn keep_up(app: App) -> Status {
 pub fn write_requests(edit file: SaveFile) {
   while changed.wait_for_item(() => Saves.next()) is :ok(saved) {
     file.write(saved)
-    Saves.report(has_failed: file.failure is not none)
+    Saves.report(file.failure?.reason)
   }
 
   as_cleanup(() => file.write(Saves.latest()))

@@ -176,7 +176,8 @@ test "a start over goes ahead if it can't be saved, and the screen says so" with
     wait(100ms)
     set_disk_fault(:full)
     press(game, "pr", "Press Enter to start")
-    expect screen(game).contains("The cup wasn't saved") and screen(game).contains("0:00.00")
+    expect screen(game).contains("The cup and bests aren't saved")
+      and screen(game).contains("0:00.00")
     quit(game)
   })
 }
@@ -224,19 +225,21 @@ test "if saving fails, play goes on, and the screen says so until a save works" 
     set_disk_fault(:full)
     press(game, "c\r", "Cup   1.")
     expect screen(game).lines()[0].words().list().join(" ")
-      == "Race 1 of 5: The Doodle The cup wasn't saved Miser leads the cup"
+      == "Race 1 of 5: The Doodle Cup & bests not saved Miser leads the cup"
 
     press(game, "\r\r", "0:00.")
     wait(300ms)
-    expect screen(game).contains("The cup wasn't saved") and not screen(game).contains("0:00.00")
+    expect screen(game).contains("The cup and bests aren't saved")
+      and not screen(game).contains("0:00.00")
     if is_mended {
       set_disk_fault(:ok)
       press(game, "s", "Sharpening")
-      expect not screen(game).contains("wasn't saved")
+      expect not screen(game).contains("aren't saved")
     }
 
     quit(game)
-    expect game.terminal_output().contains("stub: the cup wasn't saved") == not is_mended
+    expect game.terminal_output().contains("stub: the cup wasn't saved, and nor were the bests")
+      == not is_mended
     expect on_disk().bests == before.bests and (on_disk() == before) == not is_mended
   })
 }
@@ -282,5 +285,17 @@ test "the next save makes a removed folder again, with the cup, the bests and th
     press(second, "b", "18:00.90")
     press(second, "bc", "155 mm")
     quit(second)
+  })
+}
+
+test "a save that's replaced is left alone, and a pause says why nothing is saved" with scenarios {
+  replacement = save.encode(sample_save())
+  scenarios.run(program.main, autostart: false, () => {
+    game = start_game("--seed 1 --save save")
+    press(game, "\r\r", "0:01.")
+    write_file("save", replacement)
+    press(game, "sp", "The cup and bests aren't saved, because the save has changed")
+    quit(game)
+    expect read_file_bytes("save") == replacement
   })
 }

@@ -18,6 +18,8 @@ const stage_rows = 24
 const track_top = 2
 const gauges_top = track_top + track.rows
 
+const unsaved = "The cup and bests aren't saved"
+
 const move_keys: List<(Key, Move)> = [
   (:up, :up),
   (:down, :down),
@@ -90,13 +92,17 @@ fn stage(app: App, saving: Status) -> Frame {
     }
     :ready => draw_race(edit frame, app, saving, start_banner(app))
     :racing => draw_race(edit frame, app, saving, race_banner(app, saving))
-    :paused => draw_race(edit frame, app, saving, pause_banner(app))
+    :paused => draw_race(edit frame, app, saving, pause_banner(app, saving))
     :line_up => draw_line_up(edit frame, app)
   }
 
-  if saving.has_failed {
-    (left, row) = if app.phase is :title | :line_up { (39, 0) } else { (16, gauges_top) }
-    frame.put(left, row, "The cup wasn't saved", Style { color: :red, bold: true, reverse: true })
+  if saving.failure is not none {
+    alarm = Style { color: :red, bold: true, reverse: true }
+    if app.phase is :title | :line_up {
+      frame.put(39, 0, "Cup & bests not saved", alarm)  // A line-up has room for no more.
+    } else {
+      frame.put(16, gauges_top, unsaved, alarm)
+    }
   }
 
   frame.put(0, stage_rows - 1, key_help(app), Style { dim: true })
@@ -150,12 +156,18 @@ fn race_banner(app: App, saving: Status) -> List<Text> {
   }
 }
 
-fn pause_banner(app: App) -> List<Text> {
-  if not app.can_start_over() { return ["Paused. Press Enter to go on"] }
-  [
-    "Paused. Press Enter to go on, or R to start this race over",
-    "If you start over, lost length won't come back",
-  ]
+fn pause_banner(app: App, saving: Status) -> List<Text> {
+  var banner: List<Text> = ["Paused. Press Enter to go on"]
+  if app.can_start_over() {
+    banner[0].add(", or R to start this race over")
+    banner.push("If you start over, lost length won't come back")
+  }
+
+  if saving.failure is some(failure) {
+    banner.push("{unsaved}, because {words.why_unsaved(failure)}")
+  }
+
+  banner
 }
 
 fn key_help(app: App) -> Text {

@@ -1,3 +1,4 @@
+import system { FsError }
 import ./bests { Best, Bests, finished_cup, made_up_best }
 import ./cup { Cup }
 import ./drawing
@@ -620,12 +621,21 @@ test "one save follows a player through four cups" {
 test "a failed save shows beside a new best, and in the list" {
   var game = Game.new()
   game.race_cup(none)
-  failed = Status { has_failed: true }
+  failed = Status { failure: :full }
   expect stage(game.app, failed).text().lines()[0].words().list().join(" ")
-    == "Race 5 of 5: The Fine Print New best The cup wasn't saved Dash wins the cup"
+    == "Race 5 of 5: The Fine Print New best Cup & bests not saved Dash wins the cup"
 
   game.press("b")
-  expect stage(game.app, failed).text().contains("The cup wasn't saved")
+  expect stage(game.app, failed).text().contains("Cup & bests not saved")
+}
+
+test "a pause has room for any reason that a save failed, whether or not it offers R" {
+  var game = Game.with_kept_cup()
+  game.press(each("c", "\ryp"))
+  for failure in FsError.all {
+    sentence = "The cup and bests aren't saved, because {words.why_unsaved(failure)}"
+    expect stage(game.app, Status { failure }).text().contains(sentence)
+  }
 }
 
 test "an older game's save opens, with its best and its cup" {

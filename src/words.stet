@@ -1,4 +1,5 @@
 // Wording that several screens share.
+import system { FsError }
 import ./cup { Cup }
 import ./lane { Course }
 
@@ -34,3 +35,14 @@ pub fn race_title(cup: Cup) -> Text {
 }
 
 pub fn seed_and_race(cup: Cup) -> Text { "seed {cup.seed}, race {Int(cup.course) + 1}" }
+
+pub table why_unsaved(failure: FsError) -> Str {
+  :changed or :is_folder or :not_file => "the save has changed"
+  :busy                               => "the save is in use by another game"
+  :full                               => "the disk is full"
+  :read_only                          => "the disk is read-only"
+  :denied                             => "permission was denied"
+  :missing or :not_folder             => "the save's folder is missing"
+  :too_large                          => "the save is too large"
+  else                                => "the disk gave an error"
+}
