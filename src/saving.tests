@@ -299,3 +299,45 @@ test "a save that's replaced is left alone, and a pause says why nothing is save
     expect read_file_bytes("save") == replacement
   })
 }
+
+// Each time on the first race's clock at which the screen has shown this text.
+fn clocks_with(game: HostProcess, text: Str) -> List<Duration> {
+  var pane = tui.Pane.new(80, 24, 0), clocks = List<Duration>()
+  for drawn in game.terminal_output().split_text(frame_end) {
+    _ = pane.push(drawn + frame_end)
+    if not pane.row(2).any(run => run.text.contains(text)) { continue }
+    header = pane.row(0).map(run => run.text).join("")
+    clocks.push(10ms * (header[38..43].replace(".", "").to_int() else panic("that's no clock")))
+  }
+
+  clocks.dedup()
+  clocks
+}
+
+const frame_end = "\x1b[?2026l"
+
+test "on a slow disk, a snap shows for a second once it's saved, and costs the same"
+    with scenarios {
+  set_time_limit(120s)
+  (sync_time, is_killed) = (each(500ms, 1500ms), each(false, true))
+  scenarios.run(program.main, autostart: false, () => {
+    game = start_game("--seed 1 --save save")
+    set_disk_fault(:slow(sync_time))
+    press(game, "\r \r", "0:00.72")
+
+    // The start's save and then the snap's take two syncs each.
+    wait(sync_time * 4 - 1s)
+    press(game, "", "SNAP! Press S to sharpen")
+    if is_killed {
+      game.signal(:kill)
+      expect on_disk().kept?.cup.player().pencil.length == 165
+      return
+    }
+
+    wait(1m)
+    expect screen(game).contains("0:42.02 + 393 faults  = 2:00.62")
+    clocks = clocks_with(game, "SNAP! Press S to sharpen")
+    expect 50 <= clocks.size <= 51 and clocks[0] >= sync_time * 4 - 60ms
+    quit(game)
+  })
+}
