@@ -8,7 +8,7 @@ import ./save { Save, old_save, old_sharpened_save }
 import ./screenshot { Screenshot }
 
 // The view on a screen with no terminal.
-type Game { app: App, session: ui.Session }
+type Game { app: App, session: ui.Session, saving: Status = Status {} }
 
 fn Game.at_title() -> Game { Game { app: App.new(1), session: ui.Session.new((80, 24)) } }
 
@@ -21,7 +21,7 @@ fn Game.new() -> Game {
 
 fn Game.frame(edit self) -> Frame {
   @session.render((edit provider) => with ui.View = edit provider {
-    show(edit @app, is_screen_behind: false)
+    show(edit @app, is_screen_behind: false, saving: @saving)
   })
 }
 
@@ -912,4 +912,62 @@ test "a pause warns that length stays lost, and a later start line's sharpening 
   game.expect_fresh_point(135)
   game.race()
   expect game.screen().contains("135 mm   0:52.60 + 509 faults  = 2:34.40")
+}
+
+type Deed = wait | press_hard | sharpen | pause | start_over | leave
+type Ticks = Int where 0 <= it <= 60
+
+// Each has what the player does, how saving stands, and the ticks that follow.
+type Spells = [(Deed, Status, Ticks); 4]
+
+fn Game.perform(edit self, deed: Deed) {
+  match deed {
+    :wait => {}
+    :press_hard => @press(" ")
+    :sharpen => @press("s")
+    :pause => {
+      @press("p")
+      @wait(60ms)
+      @press("p")
+    }
+    :start_over => @press("pr \r")
+    :leave => {
+      self = Game { ..@run_again(9), saving: @saving }
+      @press("c\r")
+    }
+  }
+}
+
+test "whenever saves end or fail, each snap shows for a second, and the race is the same" (
+  spells: Spells,
+) {
+  set_time_limit(120s)
+  var game = Game.new(), on_fast_disk = Game.new()
+  game.saving.is_busy = true
+  snap = "\r " + (up + down).repeat(6)
+  game.press(snap)
+  on_fast_disk.press(snap)
+
+  // How long the latest snap's banner has been up, unless the player has dealt with it.
+  var shown: Duration? = 0s
+  for (deed, saving, ticks) in spells {
+    game.saving = saving
+    game.perform(deed)
+    on_fast_disk.perform(deed)
+    if deed is :sharpen | :start_over { shown = none }
+    for _ in 0..ticks {
+      is_due = not saving.is_busy and shown is some(time) and time <= 1s
+
+      // The frame that ends the second may have the banner or not.
+      expect game.row(2).contains("SNAP! Press S to sharpen") == is_due or (is_due and shown == 1s)
+      if is_due { shown = shown.map(so_far => so_far + 20ms) }
+
+      snaps = game.app.cup.player().snaps
+      game.wait(20ms)
+      on_fast_disk.app.tick()
+      if game.app.cup.player().snaps > snaps { shown = 0s }
+    }
+
+    expect game.app.cup == on_fast_disk.app.cup
+  }
 }
