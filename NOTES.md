@@ -18,6 +18,7 @@ None.
 12. A kept cup is only replaced by another when I press Y at its warning.
 13. Starting over never changes my pencil's length, and never takes away a sharpening that I made at that start line.
 14. Starting over gives a rival the length that it began that race with, so none is ever longer than at the last line-up.
+15. A slow or failing disk never changes a time or a count of faults.
 
 ## Other rules
 - Three computer rivals race the same lane, each on its own sheet, under the same rules.
@@ -53,6 +54,7 @@ None.
 - The ghost's speck covers marks and rivals, but not faults or my pencil. Where its G would be under my Y, it's shown beside it.
 - The cup is saved when its first race starts, at each line-up, whenever my pencil gets shorter or I start a race over, and on leaving.
 - A race doesn't wait for a slow disk. A snap or a sharpening is announced, and the new length shown, once its save has ended. A line-up, and the start line that R goes back to, wait up to 2 seconds for their saves.
+- A snap's banner then shows for a full second of the race's clock, unless I sharpen, start over or finish. What's left of that second outlasts a pause, and leaving. "Sharpening…" shows only while the pencil is still stopped, so a slow disk can hide it.
 - A save that can't be read is refused like a damaged one. One that can't be written, even from the start, only makes saving fail.
 - If something else replaces the save during a game, it's left alone, and saving fails. So it does for as long as another game has taken the save.
 - If the save, its lock file or its folder is removed or moved during a game, the next save makes them again, even if it has nothing new, as on leaving from the title. A folder that was reached through a link is made again where the link led, but no link is.

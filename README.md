@@ -69,6 +69,7 @@ and the disk: which key makes which move, what's drawn, and the save file are on
   cells of the paper, though getting that color onto the screen is only tested.
 - **Snaps.** A point snaps only when it's 1 or 2 wide and pressed hard, and just when its strain is
   full. During a snap or a sharpening a pencil can roll, but can't steer or move on.
+- **The disk.** A tick of the clock does the same to a race whether or not a save is under way.
 - **Moves.** Each move that you make during a race reaches your pencil, and none counts during a pause.
   While you're racing, the pressure and the roll change only by a move, a sharpening or a snap. That
   the game never makes a move for you is only tested.
@@ -108,6 +109,8 @@ and the disk: which key makes which move, what's drawn, and the save file are on
 - That the rivals and the ghost run just as before once a race is started over, and that a kill at that
   start line comes back to it.
 - That a save from either of the two older versions still opens.
+- That a snap is announced for a full second once its save has ended, and that a race has the same time
+  and faults on a slow or failing disk.
 - That a race waits for a terminal that has stopped taking output.
 - The ghost's path, its times at the gaps, the differences that are shown, and a best's place.
 - The file: when it's written, that it's refused if it's damaged, foreign or in use, that no best

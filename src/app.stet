@@ -2,9 +2,11 @@
 import ./bests { Best, Bests }
 import ./cup { Cup }
 import ./lane { Course }
-import ./run { Move }
+import ./run { Move, tick_time }
 import ./save { Kept, Save, Stage }
 import ./trace { Trace }
+
+const snap_banner_time = 1s
 
 pub type Phase = title | ready | racing | paused | line_up
 
@@ -16,6 +18,8 @@ pub type App {
   pub readonly ghost: Frozen<Best>? = none,
   pub readonly is_new_best: Bool = false,  // whether this cup has been finished, and is one
   pub readonly choice: Size? = none,       // the chosen row, while the list of bests is showing
+  // While a snap's banner is due or showing, the time on the race's clock for which it has shown.
+  pub readonly snap_shown: Duration? = none,
 }
   claim @is_cup_over() or not @is_new_best
   // The ghost is the best on this cup's seed. A cup that beats it is still compared with it.
@@ -76,7 +80,7 @@ pub fn App.save(self) -> Save {
     :line_up => :line_up
   }
 
-  Save { bests: @bests, kept: Frozen.of(Kept { cup: @cup, stage }) }
+  Save { bests: @bests, kept: Frozen.of(Kept { cup: @cup, stage, snap_shown: @snap_shown }) }
 }
 
 // The game is saved whenever this changes.
@@ -113,6 +117,7 @@ pub fn App.continue_kept(edit self) {
   if @choice is not none { return }
   kept = @kept.take() else return
   @cup = kept.cup
+  @snap_shown = kept.snap_shown
   @ghost = @bests.by_seed.get(@cup.seed)
   @phase = match kept.stage {
     :start_line => :ready
@@ -165,11 +170,31 @@ pub fn App.act(edit self, move: Move) {
     == (old @cup.is_sharpened_at_start
       or (old @phase is :ready and @cup.entries[0].run.pencil.length < length))
 
+  before = @stop_counts()
   if @phase is :racing { @cup.act(move) }
   if @phase is :ready and move is not :up | :down { @cup.get_ready(move) }
+  @note_stops(before)
 }
 
-pub fn App.tick(edit self) {
+data StopCounts { snaps: Size, sharpenings: Size }
+
+fn App.stop_counts(self) -> StopCounts {
+  StopCounts { snaps: @cup.player().snaps, sharpenings: @cup.player().sharpenings }
+}
+
+// A new snap makes its banner due, and a new sharpening takes that away.
+fn App.note_stops(edit self, before: StopCounts) {
+  now = @stop_counts()
+  if now.snaps > before.snaps { @snap_shown = 0s }
+  if now.sharpenings > before.sharpenings { @snap_shown = none }
+}
+
+// A snap's banner is hidden while a save is under way, so that time doesn't count toward its
+// second.
+pub fn App.tick(edit self, is_saving: Bool = false) {
+  // Saving makes no difference to the race.
+  claim if old @phase is :racing { @cup == (old @cup).after_tick() }
+
   // A race goes on until the player finishes, and then the line-up comes.
   claim if old @phase is not :racing {
     self == old self
@@ -192,8 +217,14 @@ pub fn App.tick(edit self) {
   }
 
   if @phase is not :racing { return }
+  if @snap_shown is some(shown) and not is_saving {
+    @snap_shown = if shown < snap_banner_time { shown + tick_time } else { none }
+  }
+
+  before = @stop_counts()
   @cup.tick()
-  if @cup.is_race_over() { @phase = :line_up }
+  @note_stops(before)
+  if @cup.is_race_over() { (@phase, @snap_shown) = (:line_up, none) }
   if @cup.is_over() { @is_new_best = @bests.offer(Best.of(@cup)) }
 }
 
@@ -264,6 +295,7 @@ pub fn App.start_over(edit self) {
 
   if not @can_start_over() { return }
   @cup.start_over()
+  @snap_shown = none
   @phase = :ready
 }
 

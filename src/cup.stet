@@ -152,6 +152,13 @@ pub fn Cup.tick(edit self) {
   @trace.record(@entries[0].run)
 }
 
+// For the claims of callers that pass a tick on.
+pub spec fn Cup.after_tick(self) -> Cup {
+  var after = self
+  after.tick()
+  after
+}
+
 fn tick_all(edit entries: [Entry; 4]) {
   claim every at in 0..4 { entries[at].follows((old entries)[at]) }
   claim if entries[0].run.is_finished() {

@@ -6,8 +6,8 @@ import ./cup { Cup }
 
 pub type Stage = start_line | race | line_up
 
-// An unfinished cup, and where the player left it.
-pub data Kept { cup: Cup, stage: Stage }
+// An unfinished cup, where the player left it, and how much they had seen of a snap's banner.
+pub data Kept { cup: Cup, stage: Stage, snap_shown: Duration? = none }
   where stage is not :line_up or (cup.is_race_over() and cup.course is not :fine_print)
 
 pub data Save { bests: Bests = Bests.new(), kept: Frozen<Kept>? = none }

@@ -5,7 +5,7 @@ import ./app { App }
 import ./best_list
 import ./dashboard
 import ./line_up
-import ./run { Move }
+import ./run { Delay, Move }
 import ./saver { Status }
 import ./title
 import ./track
@@ -41,14 +41,14 @@ pub fn show(edit app: App, is_screen_behind: Bool, saving: Status = Status {}) {
       return
     }
 
-    handle_events(edit app, is_screen_behind)
+    handle_events(edit app, is_screen_behind, saving)
     ui.canvas((edit frame) => {
       frame.put_frame((columns - stage_columns) / 2, (rows - stage_rows) / 2, stage(app, saving))
     })
   })
 }
 
-fn handle_events(edit app: App, is_screen_behind: Bool) {
+fn handle_events(edit app: App, is_screen_behind: Bool, saving: Status) {
   if app.choice is none {
     for (key, move) in move_keys {
       if is_pressed(key) { app.act(move) }
@@ -72,7 +72,7 @@ fn handle_events(edit app: App, is_screen_behind: Bool) {
 
   // The race waits for the screen, so that none of it is run blind.
   if app.phase is :racing and ui.every("tick", run.tick_time) and not is_screen_behind {
-    app.tick()
+    app.tick(is_saving: saving.is_busy)
   }
 }
 
@@ -149,8 +149,8 @@ fn race_banner(app: App, saving: Status) -> List<Text> {
   // A shorter pencil isn't announced until it's saved, so killing the game can't undo it.
   if saving.is_busy { return [] }
   run = app.cup.player()
-  stop = run.stop else return []
-  match stop.delay {
+  delay = if app.snap_shown is none { run.stop?.delay else return [] } else { Delay.snapped }
+  match delay {
     :sharpening => ["Sharpening…"]
     :snapped => if run.pencil.is_stub() { ["SNAP!"] } else { ["SNAP! Press S to sharpen"] }
   }

@@ -914,6 +914,15 @@ test "a pause warns that length stays lost, and a later start line's sharpening 
   expect game.screen().contains("135 mm   0:52.60 + 509 faults  = 2:34.40")
 }
 
+test "a snap whose save outlasts its race isn't announced in the next" {
+  var game = Game.new()
+  game.press(" \r")
+  while game.app.phase is :racing { game.app.tick(is_saving: true) }
+  expect game.screen().contains("= 2:00.62")
+  game.press("\r\r")
+  expect not game.screen().contains("SNAP")
+}
+
 type Deed = wait | press_hard | sharpen | pause | start_over | leave
 type Ticks = Int where 0 <= it <= 60
 
