@@ -4,7 +4,9 @@ import system { FakeDisk, FakeEnv, FakeLog, FakeStdin, FakeStdout }
 import tasks
 import unix { FakeTerminal }
 import extra/tui
+import ./picture { Paint }
 import ./save
+import ./screenshot { Screenshot }
 
 with Env = FakeEnv { vars: Map.of_pairs([("HOME", "/home/ada")]) },
   Fs, Disk, FileInfo, FileControl = FakeDisk.new(),
@@ -213,4 +215,48 @@ test "a request to stop saves at once, even if the terminal has stopped taking o
   )
 
   expect save.decode(contents).kept?.cup.player().time is some(time) and 980ms <= time <= 1020ms
+}
+
+const no_colors: List<(Text, Text)> = [("TERM", "xterm-256color"), ("NO_COLOR", "1")]
+const all_colors: List<(Text, Text)> = [("TERM", "xterm-256color")]
+
+// The last screen of a game that continues the kept cup, with these variables set.
+fn continued_screen(variables: [(Text, Text)]) -> Screenshot {
+  Env.vars = Map.of_pairs(variables)
+  Env.arguments = ["--save", "save"]
+  Stdout.out.clear()
+  Stdin.after(1s, "c")
+  Stdin.after(3s, "q")
+  (_, drawn) = tasks.all(main, () => {
+    _ = tasks.sleep(2s)
+    Stdout.out
+  })
+
+  var screen = tui.Pane.new(80, 24, 0)
+  _ = screen.push(drawn)
+  Screenshot(screen.frame(0))
+}
+
+// Holds the kept cup's track with no colors to the one in color, and returns its screen.
+fn expect_x_for_each_fault() -> Screenshot {
+  (plain, colored) = (continued_screen(no_colors), continued_screen(all_colors))
+  for row in 2..17 {
+    for column in 0..80 {
+      red_halves = [0, 1].count(half => colored.pixel(column, 2 * row + half) == Paint.fault.color)
+      in_color = colored.text(column, row, 1)
+      expect (in_color == "X") == (red_halves == 2)
+      expect plain.text(column, row, 1) == if red_halves > 0 { "X" } else { in_color }
+    }
+  }
+
+  plain
+}
+
+test "with no colors, a thin line outside the lane is an unbroken row of X" {
+  run_as_written()
+  Env.arguments = ["--seed", "1", "--save", "save"]
+  Stdin.after(1s, "\r\r" + "\x1b[A".repeat(8))
+  Stdin.after(2610ms, "pq")
+  expect main() == 0
+  expect expect_x_for_each_fault().text(6, 5, 17) == "X".repeat(17)
 }
