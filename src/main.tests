@@ -5,6 +5,7 @@ import tasks
 import unix { FakeTerminal }
 import extra/tui
 import ./picture { Paint }
+import ./run { Move }
 import ./save
 import ./screenshot { Screenshot }
 
@@ -259,4 +260,24 @@ test "with no colors, a thin line outside the lane is an unbroken row of X" {
   Stdin.after(2610ms, "pq")
   expect main() == 0
   expect expect_x_for_each_fault().text(6, 5, 17) == "X".repeat(17)
+}
+
+// Each is a move, how often it repeats, and the ticks that follow.
+type Strokes = [(Move, u8, u8); 4]
+
+test "with no colors, just the characters that show a fault are X, and the rest are as in color" (
+  seed: Int,
+  strokes: Strokes,
+) {
+  set_time_limit(120s)
+  run_as_written()
+  var app = App.new(seed)
+  for _ in 0..2 { app.go_on() }
+  for (move, repeats, ticks) in strokes {
+    for _ in 0..=repeats % 12 { app.act(move) }
+    for _ in 0..ticks { app.tick() }
+  }
+
+  io.save("save", save.encode(app.save()))
+  _ = expect_x_for_each_fault()
 }
