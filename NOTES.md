@@ -42,7 +42,7 @@ None.
 - Pencils of one height line up by their time in that race, with faults added. A tie for the cup goes to the taller pencil, and then to the player.
 - A terminal that becomes too small pauses the race.
 - If the program is suspended or held up, or the terminal stops taking output, the race doesn't run on without the player. It goes on by itself when the screen does, so a slow terminal slows the race. Output that's waiting in a buffer, such as ssh's, counts as taken.
-- With no colors, a fault that's one row high looks like any other mark. The header still counts it.
+- With no colors, each character of the track that shows a fault in either half is an X, and no other is.
 - The title offers the kept cup whatever `--seed` says. It comes back at its start line, its line-up, or its race, paused.
 - A cup is kept once its first race has ever started, even if that race is then started over, and not before.
 - One unfinished cup is kept. At the warning that a new one would replace it, I can still roll and set the pressure, which only counts for the new cup. A finished cup can't be continued.

@@ -119,7 +119,8 @@ and the disk: which key makes which move, what's drawn, and the save file are on
 - That with 200 bests the built game shows its title within a second, and keeps a snap or a start
   over if it's killed. That a race stays smooth while it's saved was measured by hand, even with 0.2
   seconds for each sync.
-- That with 16 colors or more, nothing else on the track has a fault's color.
+- That with 16 colors or more, nothing else on the track has a fault's color, and that with none,
+  just the faults are X.
 - All that's drawn. The tests read back the track's marks, faults and guide dots, the gauges, and the
   line-up's pencils, figures, drawings and totals. They leave the finer points of the layout free.
 

@@ -30,10 +30,16 @@ const time_to_stop = 5s
 
 fn run_view(edit app: App) -> ui.Ending {
   options = ui.Options { uses_mouse: false, redraw_on: saver.changed }
+  has_colors = ScreenIo.palette() is not :plain | :no_color
   with Output = output.Backlog.new(), ScreenIo = output.Watcher {} {
     ui.run(edit app, options, (edit draft, edit provider) => with ui.View = edit provider {
       saving = saver.keep_up(draft)
-      view.show(edit draft, is_screen_behind: Output.is_behind(), saving: saving)
+      view.show(
+        edit draft,
+        is_screen_behind: Output.is_behind(),
+        saving: saving,
+        has_colors: has_colors,
+      )
     })
   }
 }

@@ -17,9 +17,9 @@ const guide_length = 30
 
 const millimeters_per_pixel = 7.0
 
-pub fn draw(edit frame: Frame, top: Int, cup: Cup, ghost: Spot? = none) {
+pub fn draw(edit frame: Frame, top: Int, cup: Cup, ghost: Spot? = none, has_colors: Bool = true) {
   run = cup.player()
-  picture.draw(edit frame, (0, top), frame.columns, rows, (x, y) => {
+  picture.draw(edit frame, (0, top), frame.columns, rows, has_colors, (x, y) => {
     column = run.column - tip_x + x
     pencil_paint(run, column, y) else paper_paint(cup, ghost, column, Row(y))
   })

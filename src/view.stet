@@ -30,7 +30,12 @@ const move_keys: List<(Key, Move)> = [
 ]
 
 // This runs again after every key or timer, so change the state only inside a handler.
-pub fn show(edit app: App, is_screen_behind: Bool, saving: Status = Status {}) {
+pub fn show(
+  edit app: App,
+  is_screen_behind: Bool,
+  saving: Status = Status {},
+  has_colors: Bool = true,
+) {
   if is_pressed(:char('q')) { ui.quit() }
   ui.with_size((columns, rows) => {
     if columns < stage_columns or rows < stage_rows {
@@ -43,7 +48,8 @@ pub fn show(edit app: App, is_screen_behind: Bool, saving: Status = Status {}) {
 
     handle_events(edit app, is_screen_behind, saving)
     ui.canvas((edit frame) => {
-      frame.put_frame((columns - stage_columns) / 2, (rows - stage_rows) / 2, stage(app, saving))
+      drawn = stage(app, saving, has_colors)
+      frame.put_frame((columns - stage_columns) / 2, (rows - stage_rows) / 2, drawn)
     })
   })
 }
@@ -82,7 +88,7 @@ fn is_pressed(key: Key) -> Bool {
     or (key is :char(letter) and letter is 'a'..='z' and ui.is_pressed(:char(letter.upper_ascii())))
 }
 
-fn stage(app: App, saving: Status) -> Frame {
+fn stage(app: App, saving: Status, has_colors: Bool = true) -> Frame {
   var frame = Frame.new((stage_columns, stage_rows))
   match app.phase {
     _ if app.choice is some(row) => best_list.draw(edit frame, app.bests, row)
@@ -90,9 +96,9 @@ fn stage(app: App, saving: Status) -> Frame {
       title.draw(edit frame)
       if app.kept is some(kept) { title.draw_offer(edit frame, kept.cup) }
     }
-    :ready => draw_race(edit frame, app, saving, start_banner(app))
-    :racing => draw_race(edit frame, app, saving, race_banner(app, saving))
-    :paused => draw_race(edit frame, app, saving, pause_banner(app, saving))
+    :ready => draw_race(edit frame, app, saving, has_colors, start_banner(app))
+    :racing => draw_race(edit frame, app, saving, has_colors, race_banner(app, saving))
+    :paused => draw_race(edit frame, app, saving, has_colors, pause_banner(app, saving))
     :line_up => draw_line_up(edit frame, app)
   }
 
@@ -109,11 +115,11 @@ fn stage(app: App, saving: Status) -> Frame {
   frame
 }
 
-fn draw_race(edit frame: Frame, app: App, saving: Status, banner: [Text]) {
+fn draw_race(edit frame: Frame, app: App, saving: Status, has_colors: Bool, banner: [Text]) {
   cup = app.cup
   ghost_spot = app.ghost_trace().map(ghost => ghost.spot_at(cup.player().time))
   dashboard.draw_header(edit frame, cup, ghost_spot)
-  track.draw(edit frame, track_top, cup, ghost_spot)
+  track.draw(edit frame, track_top, cup, ghost_spot, has_colors)
   dashboard.draw_gauges(edit frame, gauges_top, cup.player(), is_saving: saving.is_busy)
   if app.ghost_trace() is some(ghost) and cup.trace.gap_difference(ghost) is some(difference) {
     dashboard.draw_difference(edit frame, gauges_top, difference)
