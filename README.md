@@ -86,13 +86,13 @@ and the disk: which key makes which move, what's drawn, and the save file are on
   finished cup isn't kept. Within a game, a kept cup stays until it's continued, or you agree at the
   warning to replace it. That only Y agrees, and that the cup is still in the save if you leave from
   the warning, are only tested.
-- **Starting over.** It works in a paused race, unless an older version began that race, and does
+- **Starting over.** It works in a paused race, unless a version with no R began it, and does
   nothing anywhere else. All four pencils go back to the start line of the same lane, with clean sheets,
   no time or faults, and light pressure. They're as they first came there, except that yours gets no
   length back, and keeps a sharpening that you made at that start line, with 1.5 seconds to serve.
-  None of the attempt's time, faults or path goes into a total, a best or a ghost, but
-  the length that it cost does lower your final height. Your saved bests, the ghost, your earlier
-  races and everyone's totals from those races don't change.
+  That leaves out a sharpening that was made in an older version. None of the attempt's time, faults or
+  path goes into a total, a best or a ghost, but the length that it cost does lower your final height.
+  Your saved bests, the ghost, your earlier races and everyone's totals from those races don't change.
 - **Bests.** Within a game, no best is lost, or replaced by anything but a cup on its seed with a lower
   total, or the same total and a taller pencil. A finished cup with a lower total always becomes the
   best. The list has each best once, by total and then by seed.
@@ -117,7 +117,7 @@ and the disk: which key makes which move, what's drawn, and the save file are on
   is lost to a kill, a power cut, a failing disk or a second game, and that the next save makes up for
   a removed folder. Those tests use a simulated disk.
 - That with 200 bests the built game shows its title within a second, and keeps a snap or a start
-  over if it's killed. That a race stays smooth while it's saved was measured by hand, even with 0.2
+  over if it's killed. That a race stays smooth while it's saved was measured by hand, even with 1.5
   seconds for each sync.
 - That with 16 colors or more, nothing else on the track has a fault's color, and that with none,
   just the faults are X.

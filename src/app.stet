@@ -30,6 +30,7 @@ pub type App {
   claim if @phase is :title { @is_cup_unstarted() }
   // The list never hides a cup that's under way.
   claim @choice is none or @phase is :title or @is_cup_over()
+  // The pencils are still new wherever C can swap them for a kept cup's, so that lengthens none.
   claim if @phase is :title or @kept is not none {
     @cup.entries[0].run.pencil.tip.is_fresh()
       and every at in 0..4 { @cup.entries[at].run.pencil.length == 170 }
@@ -243,6 +244,7 @@ pub fn App.go_on(edit self) {
     @cup.seed == best.seed and @phase is :ready
   }
 
+  // At the kept cup's warning it does nothing, so that a second press can't lose that cup.
   claim if old @phase is :ready and old @kept is not none { self == old self }
 
   if @choice is some(row) {
