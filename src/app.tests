@@ -1,13 +1,8 @@
+import /test/autoplay { Race }
 import ./lane { Course, Lane }
 import ./pencil { Pencil }
 import ./run { Stop }
 import ./tip { Tip }
-
-// From the start line to the line-up, pressing nothing.
-fn App.race(edit self) {
-  @go_on()
-  while @phase is :racing { @tick() }
-}
 
 test "each race has its seed's lane, and the next cup has the next seed's and new pencils" {
   var app = App.new(7)
@@ -17,6 +12,7 @@ test "each race has its seed's lane, and the next cup has the next seed's and ne
     for course in Course.all {
       expect app.phase is :ready
       expect app.cup.entries.all(entry => entry.run.sheet.lane == Lane.new(course, seed))
+      app.go_on()
       app.race()
       app.go_on()
     }
@@ -106,7 +102,7 @@ test "starting over keeps the player's length, and just the sharpening made at t
 ) {
   set_time_limit(120s)
   var app = App.new(1), has_paid = false
-  app.go_on()
+  for _ in 0..2 { app.go_on() }
   app.race()
   app.go_on()
   first = app.cup

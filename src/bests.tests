@@ -1,20 +1,8 @@
-import ./rival { Rival }
+import /test/autoplay { finished_cup }
 
 // A made-up cup. Cups that tie can be told apart by their places.
 pub fn made_up_best(seed: Int, total: Duration, height: Length = 170, place: Int = 1) -> Best {
   Best { seed, traces: List.filled(5, Trace.new(total)), height, place }
-}
-
-// The player races the whole cup as this rival would, or presses nothing.
-pub fn finished_cup(seed: Int, style: Rival?) -> Cup {
-  var cup = Cup.new(seed)
-  while not cup.is_over() {
-    if cup.is_race_over() { cup.start_next_race() }
-    if style is some(rival) and rival.choose(cup.player()) is some(move) { cup.act(move) }
-    cup.tick()
-  }
-
-  cup
 }
 
 test "a finished cup has its total, faults, height and place" {

@@ -1,10 +1,4 @@
-// The player races as this rival would, or presses nothing.
-fn Cup.race(edit self, style: Rival?) {
-  while not @is_race_over() {
-    if style is some(rival) and rival.choose(@player()) is some(move) { @act(move) }
-    @tick()
-  }
-}
+import /test/autoplay { Race }
 
 fn titles(entries: [Entry]) -> List<Str> { entries.map(entry => entry.driver.title()) }
 
@@ -87,7 +81,7 @@ test "a race that's started over is as it first was, even after the rivals have 
   first = Cup.at_start_of(each(Course.all))
   var cup = copy first
   for move in [Move.roll_forward, :up, :up] { cup.act(move) }
-  while cup.player().column < cup.player().sheet.lane.finish_column() - 1 { cup.tick() }
+  cup.race_to(cup.player().sheet.lane.finish_column() - 1)
   if first.course is :margin {
     expect cup.entries[1].run.pencil.length < first.entries[1].run.pencil.length
   }

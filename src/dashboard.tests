@@ -1,3 +1,4 @@
+import /test/autoplay { Race }
 import ./lane { Gap, Lane, Span }
 import ./pencil { Pencil }
 import ./screenshot { Screenshot }
@@ -147,7 +148,7 @@ test "the ghost's G is at its place in the field, or beside the player's initial
     (204, 419, 38, 79),
   )
   var cup = Cup.new(1), frame = Frame.new((80, 2))
-  while cup.player().column < column { cup.tick() }
+  cup.race_to(column)
   draw_header(edit frame, cup, Spot { column: ghost_column, row: 14 })
   field = frame.text().lines()[1].char_list()
   expect field.find('Y') == player_x and field.find('G') == ghost_x

@@ -1,14 +1,7 @@
+import /test/autoplay { Race }
 import ./picture { Paint }
 import ./rival { Rival }
 import ./screenshot { Screenshot }
-
-// The player races as this rival would, or presses nothing.
-fn Cup.race(edit self, style: Rival?) {
-  while not @is_race_over() {
-    if style is some(rival) and rival.choose(@player()) is some(move) { @act(move) }
-    @tick()
-  }
-}
 
 // Races a whole cup, and passes on each line-up.
 fn each_line_up(seed: Int, style: Rival?, look: fn(Cup, Screenshot)) {

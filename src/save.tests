@@ -1,5 +1,6 @@
 import gzip
-import ./bests { Best, finished_cup, made_up_best }
+import /test/autoplay { finished_cup }
+import ./bests { Best, made_up_best }
 
 // It has a best, and a cup that was left in the middle of a snap.
 pub fn sample_save() -> Save {

@@ -1,3 +1,4 @@
+import /test/autoplay { Race }
 import ./cup { Cup }
 import ./run { Move }
 
@@ -38,7 +39,7 @@ test "a trace has the spot at every tick, and the score on first passing each ga
 
 test "each race has its own trace, with the cup's total so far" {
   var cup = Cup.new(1)
-  while not cup.is_race_over() { cup.tick() }
+  cup.race()
   first = cup.trace
   expect (first.time, first.faults, first.total()) == (41500ms, 267, 94900ms)
 

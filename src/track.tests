@@ -1,3 +1,4 @@
+import /test/autoplay { Race }
 import ./run { Move }
 import ./screenshot { Screenshot }
 import ./sheet
@@ -6,10 +7,6 @@ fn shot_of(cup: Cup) -> Screenshot {
   var frame = Frame.new((80, rows))
   draw(edit frame, 0, cup)
   Screenshot(frame)
-}
-
-fn Cup.write_to(edit self, column: Int) {
-  while @player().column < column { @tick() }
 }
 
 // The cell under each pixel, but for those that the player's pencil hides. The tip is at x = 22.
@@ -56,14 +53,14 @@ test "the track shows each fault, each other mark, and the lane where it is" (
 test "a stroke over the edge is red from the first cell outside the lane" {
   var cup = Cup.new(1)
   for _ in 0..9 { cup.act(:down) }
-  cup.write_to(6)
+  cup.race_to(6)
   expect shot_of(cup).find([Paint.fault.color]) == [(20, 22), (20, 23), (21, 23), (22, 23)]
 }
 
 test "with only 16 colors, nothing but the faults is red" {
   var cup = Cup.new(1), frame = Frame.new((80, rows))
   for _ in 0..9 { cup.act(:down) }
-  cup.write_to(6)
+  cup.race_to(6)
   draw(edit frame, 0, cup)
   shot = Screenshot.in_palette(frame, :ansi16)
   expect shot.find([shot.pixel(22, 23)]) == [(20, 22), (20, 23), (21, 23), (22, 23)]
@@ -82,11 +79,11 @@ fn specks(cup: Cup) -> List<(Int, Int)> {
 test "the dots ahead are on the top and bottom rows of the next mark" {
   (column, width) = each((9, 1), (48, 2), (90, 3), (150, 4), (240, 5), (330, 6))
   var cup = Cup.new(1)
-  cup.write_to(column)
+  cup.race_to(column)
   dots = shot_of(cup).find([Paint.guide.color, Paint.warning.color])
   hidden = specks(cup)
 
-  cup.write_to(column + 1)
+  cup.race_to(column + 1)
   paper = cup.player().sheet
   marked = List.filled_by(30, y => y).filter(y => paper.cell(column + 1, Row(y)).ink != :blank)
   expect marked.size == width
@@ -98,7 +95,7 @@ test "the dots ahead are on the top and bottom rows of the next mark" {
 
 test "a rival that's ahead shows as a speck of its own color" {
   var cup = Cup.new(1)
-  cup.write_to(150)
+  cup.race_to(150)
   (dash, miser) = (specks(cup)[..2].sorted(), specks(cup)[2..4].sorted())
   expect shot_of(cup).find([Paint.blue.color]) == dash
   expect shot_of(cup).find([Paint.violet.color]) == miser
@@ -106,12 +103,12 @@ test "a rival that's ahead shows as a speck of its own color" {
 
 test "a gap's verge is darker, and the finish is checkered" {
   var cup = Cup.new(1)
-  cup.write_to(80)
+  cup.race_to(80)
   gap = cup.player().sheet.lane.gaps[0]
   verge = shot_of(cup).find([Paint.gap_verge.color]).filter(((_, y)) => y == 29)
   expect verge == List.filled_by(14, at => (22 + gap.start - 80 + at, 29))
 
-  cup.write_to(cup.player().sheet.lane.finish_column() - 10)
+  cup.race_to(cup.player().sheet.lane.finish_column() - 10)
   checks = shot_of(cup).find([Paint.metal.color]).map(((x, _)) => x).filter(x => x > 22)
   expect checks.min() == 32
 }
@@ -134,9 +131,9 @@ test "the pencil hides nothing ahead of its tip, and is drawn shorter as it's us
 test "the ghost is a cross that shows over the player's line, but hides no fault" {
   var cup = Cup.new(1), frame = Frame.new((80, rows))
   for _ in 0..7 { cup.act(:down) }
-  cup.write_to(14)
+  cup.race_to(14)
   cup.act(:down)
-  cup.write_to(15)
+  cup.race_to(15)
   draw(edit frame, 0, cup, Spot { column: 14, row: 21 })
   expect Screenshot(frame).find([Paint.fault.color]) == [(21, 22), (22, 22)]
 

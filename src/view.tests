@@ -1,5 +1,6 @@
 import system { FsError }
-import ./bests { Best, Bests, finished_cup, made_up_best }
+import /test/autoplay { Race, finished_cup }
+import ./bests { Best, Bests, made_up_best }
 import ./cup { Cup }
 import ./drawing
 import ./picture { Paint }
@@ -152,19 +153,10 @@ test "the header counts the faults that show on the paper" {
   expect Screenshot(game.frame()).find([Paint.fault.color]) == [(22, 4 + 6), (22, 4 + 7)]
 }
 
-// Races as this rival would, without drawing each frame.
-fn Game.race_as(edit self, rival: Rival) {
-  @press("\r")
-  while @app.phase is :racing {
-    if rival.choose(@app.cup.player()) is some(move) { @app.act(move) }
-    @app.tick()
-  }
-}
-
 test "after each race the pencils line up by height, beside their own times and drawings" {
   var game = Game.new()
   for race in 1..=5 {
-    game.race_as(:miser)
+    game.race(:miser)
     screen = game.screen()
     lines = screen.lines()
     expect lines[0].starts_with("Race {race} of 5")
@@ -206,7 +198,7 @@ test "after each race the pencils line up by height, beside their own times and 
 
 test "sharpening at the start line is allowed, and its time is served in the race" {
   var game = Game.new()
-  game.race_as(:miser)
+  game.race(:miser)
   game.press("\r{up}s\r")
   game.wait(1600ms)
   started = game.app.cup.player()
@@ -217,7 +209,7 @@ test "a new cup follows even the last seed" {
   var game = Game { ..Game.at_title(), app: App.new(each(Int.min_value(), Int.max_value())) }
   for _ in 0..5 {
     game.press("\r")
-    game.race_as(:dash)
+    game.race(:dash)
   }
 
   expect game.screen().contains("This was seed {game.app.cup.seed}.")
@@ -259,21 +251,22 @@ test "a stub says what it is, and races on" {
   expect game.screen().contains("50 mm, a stub") and game.screen().contains("SNAP!")
   expect not game.screen().contains("Press S")
 
-  game.race_as(:dash)
+  game.race(:dash)
   expect game.screen().lines()[17].contains("You     50 mm")
 }
 
-// From a start line to the line-up, pressing nothing, and without drawing each frame.
-fn Game.race(edit self) {
+// Presses Enter, and races to the line-up without drawing each frame.
+fn Game.race(edit self, style: Rival? = none) {
   @press("\r")
-  while @app.phase is :racing { @app.tick() }
+  @app.race(style)
+  expect @app.phase is :line_up
 }
 
 // From the first start line to the last line-up, as this rival would race, or pressing nothing.
 fn Game.race_cup(edit self, style: Rival?) {
   for race in 1..=5 {
     if race > 1 { @press("\r") }
-    if style is some(rival) { @race_as(rival) } else { @race() }
+    @race(style)
   }
 }
 
@@ -417,14 +410,6 @@ test "the ghost runs each race as the best did, stops included, and changes nobo
   expect best.player().pencil.length < 170
 }
 
-// Goes on with a race, as this rival would or pressing nothing.
-fn Game.race_to(edit self, column: Int, style: Rival?) {
-  while @app.cup.player().column < column {
-    if style is some(rival) and rival.choose(@app.cup.player()) is some(move) { @app.act(move) }
-    @app.tick()
-  }
-}
-
 fn Game.difference(edit self) -> Text { Screenshot(@frame()).text(57, 17, 23) }
 
 test "each gap's difference shows from its end until the next one's, whoever is ahead" {
@@ -433,11 +418,11 @@ test "each gap's difference shows from its end until the next one's, whoever is 
   game.press("\r")
   best.press("\r")
   for end in [106, 202, 298, 394] {
-    game.race_to(end - 1, own_style)
+    game.app.race_to(end - 1, own_style)
     expect game.difference() == expected
 
-    game.race_to(end, own_style)
-    best.race_to(end, ghost_style)
+    game.app.race_to(end, own_style)
+    best.app.race_to(end, ghost_style)
     expected = words.difference(game.app.cup.player().score() - best.app.cup.player().score())
     expect game.difference() == expected and expected.starts_with("-") == (own_style is not none)
     expect (expected == "0.00") == (own_style == ghost_style)
@@ -452,7 +437,7 @@ test "each gap's difference shows from its end until the next one's, whoever is 
 test "with no ghost, no difference is shown" {
   var game = Game.new()
   game.press("\r")
-  game.race_to(106, none)
+  game.app.race_to(106)
   expect not game.screen().contains("Ghost")
   game.race()
   expect not game.screen().contains("Ghost")
@@ -569,7 +554,7 @@ fn Game.listed(edit self) -> List<Text> {
 test "one save follows a player through four cups" {
   var game = Game.new()
   game.press("\r")
-  game.race_to(204, none)
+  game.app.race_to(204)
   game = game.run_again(9)
   game.press("c")
   expect game.row(0).contains("0:20.00") and game.row(2).contains("Paused")
@@ -714,7 +699,7 @@ test "starting over undoes the getting ready, and clears the difference from the
   game.press("\r")
   start_line = game.frame().runs()
   game.press(" \r")
-  game.race_to(204, none)
+  game.app.race_to(204)
   game.press("{right}p")
   expect game.difference().starts_with("+")
 
@@ -741,7 +726,7 @@ test "R works in a race that's been continued" {
   game.press("\r")
   start_line = game.frame().runs()
   game.press("\r")
-  game.race_to(24, none)
+  game.app.race_to(24)
   game = game.run_again(9)
   game.press("cr")
   expect game.frame().runs() == start_line
@@ -755,7 +740,7 @@ test "R changes nothing at a start line, in a running race, or at the first four
     game.press(right)
     game.expect_ignored("r")
     game.press("{left}\r")
-    game.race_to(24, none)
+    game.app.race_to(24)
     game.expect_ignored("r")
     game.race()
     game.expect_ignored("r")

@@ -7,10 +7,9 @@ import settings
 import tasks
 import extra/tui
 import /src/bests { Best, Bests }
-import /src/cup { Cup }
-import /src/rival { Rival }
 import /src/save { Save }
 import /src/save_file
+import ./autoplay { finished_cup }
 
 // Plays the program's output on `screen`, which is a terminal emulator, until that shows `text`.
 fn wait_for(terminal: net.Conn, edit screen: tui.Pane, text: Str) {
@@ -45,13 +44,8 @@ fn with_game<E>(play: fn(exec.Child, net.Conn, edit tui.Pane) fails E) {
 
 // Each is a copy of one cup that was raced with plenty of steering.
 fn save_200_bests() {
-  var cup = Cup.new(1), bests = Bests.new()
-  while not cup.is_over() {
-    if cup.is_race_over() { cup.start_next_race() }
-    if Rival.prim.choose(cup.player()) is some(move) { cup.act(move) }
-    cup.tick()
-  }
-
+  cup = finished_cup(1, :prim)
+  var bests = Bests.new()
   for seed in 1..=200 { _ = bests.offer(Best { ..Best.of(cup), seed }) }
   var file = save_file.open(".local/share/stub/save")
   file.write(Save { bests })
