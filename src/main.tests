@@ -7,7 +7,7 @@ import extra/tui
 import ./picture { Paint }
 import ./run { Move }
 import ./save
-import ./screenshot { Screenshot }
+import ./screenshot { Screenshot, clocks_shown }
 
 with Env = FakeEnv { vars: Map.of_pairs([("HOME", "/home/ada")]) },
   Fs, Disk, FileInfo, FileControl = FakeDisk.new(),
@@ -99,21 +99,7 @@ Stalling is Stdout {
   }
 }
 
-// Each time that the first race's clock has shown on the terminal, in order.
-fn clocks_shown() -> List<Duration> {
-  var screen = tui.Pane.new(80, 24, 0), clocks = List<Duration>()
-  for call in Stdout.write_unbuffered.calls {
-    _ = screen.push(call.args.data)
-    header = screen.row(0).map(run => run.text).join("")
-    if header.cut_text(" 0:").1 is some(rest) {
-      hundredths = rest.first_bytes(5).replace(".", "").to_int() else panic("that's no clock")
-      clocks.push(10ms * hundredths)
-    }
-  }
-
-  clocks.dedup()
-  clocks
-}
+fn frames_drawn() -> List<List<u8>> { Stdout.write_unbuffered.calls.map(call => call.args.data) }
 
 test "a race waits for a terminal that has stopped taking output" {
   run_as_written()
@@ -122,7 +108,7 @@ test "a race waits for a terminal that has stopped taking output" {
   Stdin.after(12100ms, "q")
   with Stdout = Stalling { stalls: [(start + 2s, start + 12s)] } { expect main() == 0 }
 
-  expect clocks_shown().last() is some(clock) and 1s <= clock <= 1120ms
+  expect clocks_shown(frames_drawn()).last() is some(clock) and 1s <= clock <= 1120ms
 }
 
 // Each is the hundredths of a second for which the terminal works, and then for which it doesn't.
@@ -159,7 +145,7 @@ test "however the terminal stalls, the player is shown every tick of the race" (
   Stdin.after(settled + 230ms, "q")
   with Stdout = terminal { expect main() == 0 }
 
-  clocks = clocks_shown()
+  clocks = clocks_shown(frames_drawn())
   expect clocks.size >= 10 and clocks[0] <= 20ms
   for at in 1..clocks.size { expect clocks[at] == clocks[at - 1] + 20ms }
 }

@@ -10,6 +10,7 @@ import ./bests { Bests, made_up_best }
 import ./lane { Course }
 import ./main as program
 import ./save { Save, old_save, sample_save }
+import ./screenshot { clocks_shown }
 
 fn screen(game: HostProcess) -> Text {
   var pane = tui.Pane.new(80, 24, 0)
@@ -300,21 +301,10 @@ test "a save that's replaced is left alone, and a pause says why nothing is save
   })
 }
 
-// Each time on the first race's clock at which the screen has shown this text.
-fn clocks_with(game: HostProcess, text: Str) -> List<Duration> {
-  var pane = tui.Pane.new(80, 24, 0), clocks = List<Duration>()
-  for drawn in game.terminal_output().split_text(frame_end) {
-    _ = pane.push(drawn + frame_end)
-    if not pane.row(2).any(run => run.text.contains(text)) { continue }
-    header = pane.row(0).map(run => run.text).join("")
-    clocks.push(10ms * (header[38..43].replace(".", "").to_int() else panic("that's no clock")))
-  }
-
-  clocks.dedup()
-  clocks
+fn frames_drawn(game: HostProcess) -> List<List<u8>> {
+  frame_end = "\x1b[?2026l"
+  game.terminal_output().split_text(frame_end).map(drawn => concat([drawn, frame_end]))
 }
-
-const frame_end = "\x1b[?2026l"
 
 test "on a slow disk, a snap shows for a second once it's saved, and costs the same"
     with scenarios {
@@ -336,7 +326,7 @@ test "on a slow disk, a snap shows for a second once it's saved, and costs the s
 
     wait(1m)
     expect screen(game).contains("0:42.02 + 393 faults  = 2:00.62")
-    clocks = clocks_with(game, "SNAP! Press S to sharpen")
+    clocks = clocks_shown(frames_drawn(game), banner: "SNAP! Press S to sharpen")
     expect 50 <= clocks.size <= 51 and clocks[0] >= sync_time * 4 - 60ms
     quit(game)
   })

@@ -48,3 +48,24 @@ pub fn Screenshot.find(self, colors: [Color]) -> List<(Int, Int)> {
 
   found
 }
+
+// Plays these frames on a terminal, and returns each time that a race's clock showed, in order.
+// With a banner, only the frames that have it count.
+pub fn clocks_shown(frames: [List<u8>], banner: Str = "") -> List<Duration> {
+  var terminal = tui.Pane.new(80, 24, 0), clocks = List<Duration>()
+  for drawn in frames {
+    _ = terminal.push(drawn)
+    (header, banner_row) = (row_text(terminal, 0), row_text(terminal, 2))
+    if banner_row.contains(banner) and header.cut_text(" 0:").1 is some(rest) {
+      hundredths = rest.first_bytes(5).replace(".", "").to_int() else panic("that's no clock")
+      clocks.push(10ms * hundredths)
+    }
+  }
+
+  clocks.dedup()
+  clocks
+}
+
+fn row_text(terminal: tui.Pane, row: Int) -> Text {
+  terminal.row(row).map(run => run.text).join("")
+}
