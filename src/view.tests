@@ -3,47 +3,11 @@ import /test/autoplay { Race, finished_cup }
 import ./bests { Best, Bests, made_up_best }
 import ./cup { Cup }
 import ./drawing
+import ./games/game { Game, all_keys, down, left, right, up }
 import ./picture { Paint }
 import ./rival { Rival }
 import ./save { Save, old_save, old_sharpened_save }
 import ./screenshot { Screenshot }
-
-// The view on a screen with no terminal.
-type Game { app: App, session: ui.Session, saving: Status = Status {} }
-
-fn Game.at_title() -> Game { Game { app: App.new(1), session: ui.Session.new((80, 24)) } }
-
-// At the first start line.
-fn Game.new() -> Game {
-  var game = Game.at_title()
-  game.press("\r")
-  game
-}
-
-fn Game.frame(edit self) -> Frame {
-  @session.render((edit provider) => with ui.View = edit provider {
-    show(edit @app, is_screen_behind: false, saving: @saving)
-  })
-}
-
-fn Game.screen(edit self) -> Text { @frame().text() }
-
-fn Game.press(edit self, keys: Str) {
-  @session.send_keys(keys)
-  _ = @screen()
-}
-
-fn Game.wait(edit self, time: Duration) {
-  for _ in 0..time.ms() / 20 {
-    @session.advance(20ms)
-    _ = @screen()
-  }
-}
-
-const up = "\x1b[A"
-const down = "\x1b[B"
-const right = "\x1b[C"
-const left = "\x1b[D"
 
 test "the title explains the keys, which do nothing yet" {
   var game = Game.at_title()
@@ -52,7 +16,7 @@ test "the title explains the keys, which do nothing yet" {
 }
 
 test "the race waits for Enter, and then the line appears behind the pencil" {
-  var game = Game.new()
+  var game = Game.at_start_line()
   game.wait(100ms)
   expect game.screen().contains("Press Enter to start") and game.app.cup.player().time == 0s
 
@@ -63,7 +27,7 @@ test "the race waits for Enter, and then the line appears behind the pencil" {
 }
 
 test "the keys steer, roll, press and sharpen" {
-  var game = Game.new()
+  var game = Game.at_start_line()
   game.press("\r{up}{up}{up}{down}{left}{left}{right} ")
   steered = game.app.cup.player()
   expect steered.row == 12 and steered.pencil.tip.roll == 7 and steered.pressure == :hard
@@ -73,14 +37,14 @@ test "the keys steer, roll, press and sharpen" {
 }
 
 test "a snap is announced" {
-  var game = Game.new()
+  var game = Game.at_start_line()
   game.press("\r ")
   game.wait(800ms)
   expect game.screen().contains("SNAP! Press S to sharpen")
 }
 
 test "during a snap, the keys roll and sharpen but don't steer" {
-  var game = Game.new()
+  var game = Game.at_start_line()
   game.press("\r ")
   game.wait(800ms)
   game.press("{up}s{right}")
@@ -89,7 +53,7 @@ test "during a snap, the keys roll and sharpen but don't steer" {
 }
 
 test "nothing moves during a pause" {
-  var game = Game.new()
+  var game = Game.at_start_line()
   game.press("\r{up}p")
   before = game.app.cup
   game.press("{up}{left} s")
@@ -102,7 +66,7 @@ test "nothing moves during a pause" {
 }
 
 test "a terminal that's too small pauses the race" {
-  var game = Game.new()
+  var game = Game.at_start_line()
   game.press("\r")
   game.session.resize(each((79, 24), (80, 23)))
   _ = game.screen()
@@ -114,7 +78,7 @@ test "a terminal that's too small pauses the race" {
 }
 
 test "a larger terminal has the same screen, in its middle" {
-  var game = Game.new()
+  var game = Game.at_start_line()
   small = Screenshot(game.frame())
   game.session.resize((120, 40))
   large = Screenshot(game.frame())
@@ -122,7 +86,7 @@ test "a larger terminal has the same screen, in its middle" {
 }
 
 test "time that passes while the program isn't running isn't raced blind" {
-  var game = Game.new()
+  var game = Game.at_start_line()
   game.press("\r")
   game.session.advance(1m)
   _ = game.screen()
@@ -130,7 +94,7 @@ test "time that passes while the program isn't running isn't raced blind" {
 }
 
 test "the gauges show a flat forming, and a roll to a fresh edge" {
-  var game = Game.new()
+  var game = Game.at_start_line()
   expect game.screen().contains("←  1  1  1  1  1  1  1  1  →")
   expect game.screen().contains("170 mm, 8 sharpenings")
 
@@ -145,7 +109,7 @@ test "the gauges show a flat forming, and a roll to a fresh edge" {
 }
 
 test "the header counts the faults that show on the paper" {
-  var game = Game.new()
+  var game = Game.at_start_line()
   game.press("\r" + up.repeat(8))
   expect game.screen().contains("2 faults +0.4s")
 
@@ -154,7 +118,7 @@ test "the header counts the faults that show on the paper" {
 }
 
 test "after each race the pencils line up by height, beside their own times and drawings" {
-  var game = Game.new()
+  var game = Game.at_start_line()
   for race in 1..=5 {
     game.race(:miser)
     screen = game.screen()
@@ -197,7 +161,7 @@ test "after each race the pencils line up by height, beside their own times and 
 }
 
 test "sharpening at the start line is allowed, and its time is served in the race" {
-  var game = Game.new()
+  var game = Game.at_start_line()
   game.race(:miser)
   game.press("\r{up}s\r")
   game.wait(1600ms)
@@ -206,7 +170,7 @@ test "sharpening at the start line is allowed, and its time is served in the rac
 }
 
 test "a new cup follows even the last seed" {
-  var game = Game { ..Game.at_title(), app: App.new(each(Int.min_value(), Int.max_value())) }
+  var game = Game.at_title(each(Int.min_value(), Int.max_value()))
   for _ in 0..5 {
     game.press("\r")
     game.race(:dash)
@@ -217,14 +181,12 @@ test "a new cup follows even the last seed" {
   expect game.screen().contains("Race 1 of 5")
 }
 
-const all_keys: List<Text> = [up, down, left, right, " ", "s", "p", "\r", "x", "r", "pr\r"]
-
 // Each step is a key, how often it repeats, and the ticks that follow.
 test "whatever is pressed, the screen draws and the pencil never grows" (
   steps: List<(u8, u8, u8)>,
 ) {
   set_time_limit(120s)
-  var game = Game.new()
+  var game = Game.at_start_line()
   game.press("\r")
 
   // These are too few to finish the cup, after which the pencils are new.
@@ -239,7 +201,7 @@ test "whatever is pressed, the screen draws and the pencil never grows" (
 }
 
 test "a stub says what it is, and races on" {
-  var game = Game.new()
+  var game = Game.at_start_line()
   game.press("\r")
   for _ in 0..8 {
     game.press("{up}s")
@@ -255,23 +217,8 @@ test "a stub says what it is, and races on" {
   expect game.screen().lines()[17].contains("You     50 mm")
 }
 
-// Presses Enter, and races to the line-up without drawing each frame.
-fn Game.race(edit self, style: Rival? = none) {
-  @press("\r")
-  @app.race(style)
-  expect @app.phase is :line_up
-}
-
-// From the first start line to the last line-up, as this rival would race, or pressing nothing.
-fn Game.race_cup(edit self, style: Rival?) {
-  for race in 1..=5 {
-    if race > 1 { @press("\r") }
-    @race(style)
-  }
-}
-
 test "R races the same seed again, and only a better cup on it is a new best" {
-  var game = Game.new()
+  var game = Game.at_start_line()
   cups: List<(Rival?, Bool)> = [(none, true), (none, false), (:dash, true), (none, false)]
   for (style, is_best) in cups {
     game.race_cup(style)
@@ -294,8 +241,6 @@ test "R does nothing on the title, at a start line, in a running race or at the 
   expect game.app == before
 }
 
-fn Game.row(edit self, row: Int) -> Text { @screen().lines()[row].words().list().join(" ") }
-
 test "an empty list says so, and only B leaves it" {
   var game = Game.at_title()
   game.press(each("b", "B") + "{down}{up}\rrp")
@@ -306,7 +251,7 @@ test "an empty list says so, and only B leaves it" {
 }
 
 test "B lists the bests from the last line-up, and goes back to it" {
-  var game = Game.new()
+  var game = Game.at_start_line()
   game.race_cup(none)
   last_line_up = game.screen()
   game.press("br")
@@ -321,7 +266,7 @@ test "B lists the bests from the last line-up, and goes back to it" {
 }
 
 test "B does nothing during a cup" {
-  var game = Game.new()
+  var game = Game.at_start_line()
   if each(false, true) { game.race() } else { game.press(each("", "\r", "\rp")) }
   before = game.app
   game.press("b")
@@ -332,7 +277,7 @@ test "the list goes by total and then by seed, scrolls, and starts a cup on the 
   // Each pair of seeds ties, and the higher pairs are quicker.
   var bests = Bests.new()
   for seed in reverse 0..30 { _ = bests.offer(made_up_best(seed, 1m * (20 - seed / 2))) }
-  var game = Game { ..Game.at_title(), app: App.new(99, Save { bests }) }
+  var game = Game.at_title(99, Save { bests })
   game.press("b{up}")
   for row in 0..30 {
     seed = 28 - row / 2 * 2 + row % 2
@@ -350,18 +295,9 @@ test "the list goes by total and then by seed, scrolls, and starts a cup on the 
 test "the longest seed fits in the list" {
   var bests = Bests.new()
   _ = bests.offer(made_up_best(Int.min_value(), 1000m))
-  var game = Game { ..Game.at_title(), app: App.new(1, Save { bests }) }
+  var game = Game.at_title(1, Save { bests })
   game.press("b")
   expect game.row(3) == "> -9223372036854775808 1000:00.00 0 170 mm 1"
-}
-
-// At the first start line of this seed, when seed 1 has a best that was raced in this style.
-fn Game.with_best(style: Rival?, seed: Int = 1) -> Game {
-  var bests = Bests.new()
-  _ = bests.offer(Best.of(finished_cup(1, style)))
-  var game = Game { ..Game.at_title(), app: App.new(seed, Save { bests }) }
-  game.press("\r")
-  game
 }
 
 fn Game.ghost_pixels(edit self) -> List<(Int, Int)> {
@@ -410,11 +346,9 @@ test "the ghost runs each race as the best did, stops included, and changes nobo
   expect best.player().pencil.length < 170
 }
 
-fn Game.difference(edit self) -> Text { Screenshot(@frame()).text(57, 17, 23) }
-
 test "each gap's difference shows from its end until the next one's, whoever is ahead" {
   (own_style, ghost_style) = each<(Rival?, Rival?)>((none, none), (:dash, none), (none, :dash))
-  var game = Game.with_best(ghost_style), best = Game.new(), expected = ""
+  var game = Game.with_best(ghost_style), best = Game.at_start_line(), expected = ""
   game.press("\r")
   best.press("\r")
   for end in [106, 202, 298, 394] {
@@ -435,7 +369,7 @@ test "each gap's difference shows from its end until the next one's, whoever is 
 }
 
 test "with no ghost, no difference is shown" {
-  var game = Game.new()
+  var game = Game.at_start_line()
   game.press("\r")
   game.app.race_to(106)
   expect not game.screen().contains("Ghost")
@@ -444,8 +378,7 @@ test "with no ghost, no difference is shown" {
 }
 
 test "the last line-up has room for the longest seed beside the differences" {
-  var game = Game { ..Game.at_title(), app: App.new(Int.min_value()) }
-  game.press("\r")
+  var game = Game.at_start_line(Int.min_value())
   game.race_cup(:dash)
   game.press("r")
   game.race_cup(none)
@@ -476,11 +409,6 @@ test "a new best is compared with the one that it beat, and is the next cup's gh
   expect game.row(1).ends_with("cup +154.12") and not game.row(0).contains("New best")
 }
 
-// The title of a new game with this seed, after leaving this one.
-fn Game.run_again(self, seed: Int) -> Game {
-  Game { ..Game.at_title(), app: App.new(seed, save.decode(save.encode(@app.save()))) }
-}
-
 test "C returns to the start line, the line-up or the race, paused, with the ghost" {
   var game = Game.with_best(:dash)
   game.press("\r ")
@@ -505,7 +433,7 @@ test "C returns to the start line, the line-up or the race, paused, with the gho
 }
 
 test "C isn't offered with no cup, an unstarted one or a finished one" {
-  var game = Game.new()
+  var game = Game.at_start_line()
   if each(false, true) {
     game.race_cup(none)
     game.press(each("", "b", "\r", "r"))
@@ -535,24 +463,8 @@ test "a new cup warns at its start line, and replaces the kept one only when it 
   expect other.app.save().kept?.cup.seed == seed and not other.screen().contains("replaces")
 }
 
-// From a line-up to the last one, with these keys at each start line.
-fn Game.finish_cup(edit self, keys: Str) {
-  while not @app.cup.is_over() {
-    @press("\r{keys}")
-    @race()
-  }
-}
-
-// The first three rows of the list.
-fn Game.listed(edit self) -> List<Text> {
-  @press("b")
-  rows = [3, 4, 5].map(row => @row(row))
-  @press("b")
-  rows
-}
-
 test "one save follows a player through four cups" {
-  var game = Game.new()
+  var game = Game.at_start_line()
   game.press("\r")
   game.app.race_to(204)
   game = game.run_again(9)
@@ -604,14 +516,14 @@ test "one save follows a player through four cups" {
 }
 
 test "a failed save shows beside a new best, and in the list" {
-  var game = Game.new()
+  var game = Game.at_start_line()
   game.race_cup(none)
-  failed = Status { failure: :full }
-  expect stage(game.app, failed).text().lines()[0].words().list().join(" ")
+  game.saving.failure = :full
+  expect game.row(0)
     == "Race 5 of 5: The Fine Print New best Cup & bests not saved Dash wins the cup"
 
   game.press("b")
-  expect stage(game.app, failed).text().contains("Cup & bests not saved")
+  expect game.screen().contains("Cup & bests not saved")
 }
 
 test "a pause has room for any reason that a save failed, whether or not it offers R" {
@@ -619,12 +531,13 @@ test "a pause has room for any reason that a save failed, whether or not it offe
   game.press(each("c", "\ryp"))
   for failure in FsError.all {
     sentence = "The cup and bests aren't saved, because {words.why_unsaved(failure)}"
-    expect stage(game.app, Status { failure }).text().contains(sentence)
+    game.saving.failure = failure
+    expect game.screen().contains(sentence)
   }
 }
 
 test "an older game's save opens, with its best and its cup" {
-  var game = Game { ..Game.at_title(), app: App.new(9, old_save()) }
+  var game = Game.at_title(9, old_save())
   expect game.listed() == ["> 1 18:00.90 4,079 170 mm 4", "", ""]
 
   game.press("c")
@@ -633,18 +546,8 @@ test "an older game's save opens, with its best and its cup" {
   expect game.row(2) == "You 170 mm 0:51.10 + 630 faults = 2:57.10"
 }
 
-// From a start line: steers out of the lane and rolls, pauses at 0:02, and starts over.
-fn Game.false_start(edit self) {
-  @press("\r" + up.repeat(10) + right)
-  for _ in 0..100 { @app.tick() }
-  @press("p")
-  expect @app.cup.player().sheet.faults > 0
-  expect @row(2).contains("Paused. Press Enter to go on, or R to start this race over")
-  @press("r")
-}
-
 test "false starts leave nothing in a race, the totals, the best or its ghost" {
-  var game = Game.new()
+  var game = Game.at_start_line()
   first_line = game.frame().runs()
   game.false_start()
   expect game.frame().runs() == first_line and game.row(0).ends_with("0:00.00 0 faults +0.0s")
@@ -712,7 +615,7 @@ test "starting over undoes the getting ready, and clears the difference from the
 }
 
 test "starting over brings back a tip that was sharpened away in the race, but not its length" {
-  var game = Game.new()
+  var game = Game.at_start_line()
   game.race()
   game.press("\r\rspr")
   expect game.screen().contains("←  2  2  4  6  4  2  2  2  →") and game.screen().contains("155 mm")
@@ -721,7 +624,7 @@ test "starting over brings back a tip that was sharpened away in the race, but n
 }
 
 test "R works in a race that's been continued" {
-  var game = Game.new()
+  var game = Game.at_start_line()
   game.race()
   game.press("\r")
   start_line = game.frame().runs()
@@ -735,7 +638,7 @@ test "R works in a race that's been continued" {
 }
 
 test "R changes nothing at a start line, in a running race, or at the first four line-ups" {
-  var game = Game.new()
+  var game = Game.at_start_line()
   for race in 1..=4 {
     game.press(right)
     game.expect_ignored("r")
@@ -749,14 +652,8 @@ test "R changes nothing at a start line, in a running race, or at the first four
   }
 }
 
-fn Game.expect_ignored(edit self, keys: Str) {
-  before = @app
-  @press(keys)
-  expect @app == before
-}
-
 test "an older game's cup offers R only from its next race" {
-  var game = Game { ..Game.at_title(), app: App.new(9, old_save()) }
+  var game = Game.at_title(9, old_save())
   game.press("c")
   expect game.row(2).contains("Press Enter to go on") and not game.row(2).contains(" R ")
   expect not game.screen().contains("lost length")
@@ -775,7 +672,7 @@ test "an older game's cup offers R only from its next race" {
 }
 
 test "a save that doesn't say where its pencil was sharpened opens, and starts over as it did" {
-  var game = Game { ..Game.at_title(), app: App.new(9, old_sharpened_save()) }
+  var game = Game.at_title(9, old_sharpened_save())
   expect game.listed() == ["> 1 18:00.90 4,079 170 mm 4", "", ""]
 
   game.press("c")
@@ -787,9 +684,6 @@ test "a save that doesn't say where its pencil was sharpened opens, and starts o
   game.race()
   expect game.row(12).ends_with("You 155 mm {figures}")
 }
-
-// Seed 1 has a best, and another cup on it was left at 0:02 in race 2. This game's seed is 9.
-fn Game.with_kept_cup() -> Game { Game { ..Game.at_title(), app: App.new(9, old_save()) } }
 
 test "Enter doesn't get past the warning, from the title or the list" {
   var game = Game.with_kept_cup()
@@ -814,7 +708,7 @@ test "the warning names both keys, and C there continues the kept cup as on the 
 }
 
 test "at any other start line, Y and C do nothing, and Enter starts the race" {
-  var game = Game.new()
+  var game = Game.at_start_line()
   match each("race 1", "started over", "race 2") {
     "started over" => game.press("\rpr")
     "race 2" => {
@@ -854,7 +748,7 @@ fn Game.expect_fresh_point(edit self, length: Int) {
 }
 
 test "a sharpening at the start line is paid for once, however often its race is started over" {
-  var game = Game.new()
+  var game = Game.at_start_line()
   game.race()
   game.press("\r")
   for _ in 0..8 {
@@ -880,7 +774,7 @@ test "a sharpening at the start line is paid for once, however often its race is
 }
 
 test "a pause warns that length stays lost, and a later start line's sharpening outlasts a snap" {
-  var game = Game.new()
+  var game = Game.at_start_line()
   game.race()
   game.press("\r\r")
   game.wait(1s)
@@ -900,7 +794,7 @@ test "a pause warns that length stays lost, and a later start line's sharpening 
 }
 
 test "a snap whose save outlasts its race isn't announced in the next" {
-  var game = Game.new()
+  var game = Game.at_start_line()
   game.press(" \r")
   while game.app.phase is :racing { game.app.tick(is_saving: true) }
   expect game.screen().contains("= 2:00.62")
@@ -936,7 +830,7 @@ test "whenever saves end or fail, each snap shows for a second, and the race is 
   spells: Spells,
 ) {
   set_time_limit(120s)
-  var game = Game.new(), on_fast_disk = Game.new()
+  var game = Game.at_start_line(), on_fast_disk = Game.at_start_line()
   game.saving.is_busy = true
   snap = "\r " + (up + down).repeat(6)
   game.press(snap)
