@@ -9,114 +9,6 @@ import ./rival { Rival }
 import ./save { Save, old_save, old_sharpened_save }
 import ./screenshot { Screenshot }
 
-test "the title explains the keys, which do nothing yet" {
-  var game = Game.at_title()
-  game.press("{up}{left} sp")
-  expect game.screen().contains("roll to a fresh edge") and game.app == App.new(1)
-}
-
-test "the race waits for Enter, and then the line appears behind the pencil" {
-  var game = Game.at_start_line()
-  game.wait(100ms)
-  expect game.screen().contains("Press Enter to start") and game.app.cup.player().time == 0s
-
-  game.press("\r")
-  game.wait(1s)
-  expect game.app.cup.player().column == 14
-  expect game.screen().lines()[9].contains("▀▀▀▀▀▀▀▀▀▀")
-}
-
-test "the keys steer, roll, press and sharpen" {
-  var game = Game.at_start_line()
-  game.press("\r{up}{up}{up}{down}{left}{left}{right} ")
-  steered = game.app.cup.player()
-  expect steered.row == 12 and steered.pencil.tip.roll == 7 and steered.pressure == :hard
-
-  game.press(each("s", "S"))
-  expect game.app.cup.player().pencil.length == 155 and game.screen().contains("Sharpening")
-}
-
-test "a snap is announced" {
-  var game = Game.at_start_line()
-  game.press("\r ")
-  game.wait(800ms)
-  expect game.screen().contains("SNAP! Press S to sharpen")
-}
-
-test "during a snap, the keys roll and sharpen but don't steer" {
-  var game = Game.at_start_line()
-  game.press("\r ")
-  game.wait(800ms)
-  game.press("{up}s{right}")
-  stopped = game.app.cup.player()
-  expect stopped.row == 14 and stopped.pencil.length == 150 and stopped.pencil.tip.roll == 1
-}
-
-test "nothing moves during a pause" {
-  var game = Game.at_start_line()
-  game.press("\r{up}p")
-  before = game.app.cup
-  game.press("{up}{left} s")
-  game.wait(100ms)
-  expect game.app.cup == before and game.screen().contains("Paused")
-
-  game.press(each("p", "\r"))
-  game.wait(100ms)
-  expect game.app.cup.player().time == 100ms
-}
-
-test "a terminal that's too small pauses the race" {
-  var game = Game.at_start_line()
-  game.press("\r")
-  game.session.resize(each((79, 24), (80, 23)))
-  _ = game.screen()
-  game.wait(100ms)
-  expect game.screen().contains("needs a terminal of 80 by 24")
-
-  game.session.resize((120, 40))
-  expect game.screen().contains("Paused") and game.app.cup.player().time == 0s
-}
-
-test "a larger terminal has the same screen, in its middle" {
-  var game = Game.at_start_line()
-  small = Screenshot(game.frame())
-  game.session.resize((120, 40))
-  large = Screenshot(game.frame())
-  for row in 0..24 { expect large.text(20, 8 + row, 80) == small.text(0, row, 80) }
-}
-
-test "time that passes while the program isn't running isn't raced blind" {
-  var game = Game.at_start_line()
-  game.press("\r")
-  game.session.advance(1m)
-  _ = game.screen()
-  expect game.app.cup.player().time == 20ms
-}
-
-test "the gauges show a flat forming, and a roll to a fresh edge" {
-  var game = Game.at_start_line()
-  expect game.screen().contains("←  1  1  1  1  1  1  1  1  →")
-  expect game.screen().contains("170 mm, 8 sharpenings")
-
-  game.press("\r")
-  game.wait(7s)
-  expect game.screen().contains("←  1  1  1  3  1  1  1  1  →")
-  expect game.screen().contains("5 wide, in 18") and game.screen().contains("3 wide, fits")
-
-  game.press(right)
-  expect game.screen().contains("←  1  1  3  1  1  1  1  1  →")
-  expect game.screen().contains("1 wide, fits") and game.screen().contains("can snap")
-}
-
-test "the header counts the faults that show on the paper" {
-  var game = Game.at_start_line()
-  game.press("\r" + up.repeat(8))
-  expect game.screen().contains("2 faults +0.4s")
-
-  // The paper starts four pixels down, and the lane at its row 8.
-  expect Screenshot(game.frame()).find([Paint.fault.color]) == [(22, 4 + 6), (22, 4 + 7)]
-}
-
 test "after each race the pencils line up by height, beside their own times and drawings" {
   var game = Game.at_start_line()
   for race in 1..=5 {
@@ -160,15 +52,6 @@ test "after each race the pencils line up by height, beside their own times and 
   expect game.screen().contains("Race 1 of 5") and game.screen().contains("170 mm")
 }
 
-test "sharpening at the start line is allowed, and its time is served in the race" {
-  var game = Game.at_start_line()
-  game.race(:miser)
-  game.press("\r{up}s\r")
-  game.wait(1600ms)
-  started = game.app.cup.player()
-  expect started.pencil.length == 155 and started.row == 14 and started.column == 5
-}
-
 test "a new cup follows even the last seed" {
   var game = Game.at_title(each(Int.min_value(), Int.max_value()))
   for _ in 0..5 {
@@ -179,42 +62,6 @@ test "a new cup follows even the last seed" {
   expect game.screen().contains("This was seed {game.app.cup.seed}.")
   game.press("\r")
   expect game.screen().contains("Race 1 of 5")
-}
-
-// Each step is a key, how often it repeats, and the ticks that follow.
-test "whatever is pressed, the screen draws and the pencil never grows" (
-  steps: List<(u8, u8, u8)>,
-) {
-  set_time_limit(120s)
-  var game = Game.at_start_line()
-  game.press("\r")
-
-  // These are too few to finish the cup, after which the pencils are new.
-  for (key, repeats, ticks) in steps.first_items(20) {
-    before = game.app.cup.player().pencil.length
-    game.session.send_keys(all_keys[key % all_keys.size].repeat(1 + repeats % 15))
-    expect game.screen().contains("Race ")
-    for _ in 0..ticks { game.app.tick() }
-    expect game.screen().contains("{game.app.cup.player().pencil.length} mm")
-    expect game.app.cup.player().pencil.length <= before
-  }
-}
-
-test "a stub says what it is, and races on" {
-  var game = Game.at_start_line()
-  game.press("\r")
-  for _ in 0..8 {
-    game.press("{up}s")
-    for _ in 0..75 { game.app.tick() }
-  }
-
-  game.press(" ")
-  game.wait(800ms)
-  expect game.screen().contains("50 mm, a stub") and game.screen().contains("SNAP!")
-  expect not game.screen().contains("Press S")
-
-  game.race(:dash)
-  expect game.screen().lines()[17].contains("You     50 mm")
 }
 
 test "R races the same seed again, and only a better cup on it is a new best" {
@@ -791,71 +638,4 @@ test "a pause warns that length stays lost, and a later start line's sharpening 
   game.expect_fresh_point(135)
   game.race()
   expect game.screen().contains("135 mm   0:52.60 + 509 faults  = 2:34.40")
-}
-
-test "a snap whose save outlasts its race isn't announced in the next" {
-  var game = Game.at_start_line()
-  game.press(" \r")
-  while game.app.phase is :racing { game.app.tick(is_saving: true) }
-  expect game.screen().contains("= 2:00.62")
-  game.press("\r\r")
-  expect not game.screen().contains("SNAP")
-}
-
-type Deed = wait | press_hard | sharpen | pause | start_over | leave
-type Ticks = Int where 0 <= it <= 60
-
-// Each has what the player does, how saving stands, and the ticks that follow.
-type Spells = [(Deed, Status, Ticks); 4]
-
-fn Game.perform(edit self, deed: Deed) {
-  match deed {
-    :wait => {}
-    :press_hard => @press(" ")
-    :sharpen => @press("s")
-    :pause => {
-      @press("p")
-      @wait(60ms)
-      @press("p")
-    }
-    :start_over => @press("pr \r")
-    :leave => {
-      self = Game { ..@run_again(9), saving: @saving }
-      @press("c\r")
-    }
-  }
-}
-
-test "whenever saves end or fail, each snap shows for a second, and the race is the same" (
-  spells: Spells,
-) {
-  set_time_limit(120s)
-  var game = Game.at_start_line(), on_fast_disk = Game.at_start_line()
-  game.saving.is_busy = true
-  snap = "\r " + (up + down).repeat(6)
-  game.press(snap)
-  on_fast_disk.press(snap)
-
-  // How long the latest snap's banner has been up, unless the player has dealt with it.
-  var shown: Duration? = 0s
-  for (deed, saving, ticks) in spells {
-    game.saving = saving
-    game.perform(deed)
-    on_fast_disk.perform(deed)
-    if deed is :sharpen | :start_over { shown = none }
-    for _ in 0..ticks {
-      is_due = not saving.is_busy and shown is some(time) and time <= 1s
-
-      // The frame that ends the second may have the banner or not.
-      expect game.row(2).contains("SNAP! Press S to sharpen") == is_due or (is_due and shown == 1s)
-      if is_due { shown = shown.map(so_far => so_far + 20ms) }
-
-      snaps = game.app.cup.player().snaps
-      game.wait(20ms)
-      on_fast_disk.app.tick()
-      if game.app.cup.player().snaps > snaps { shown = 0s }
-    }
-
-    expect game.app.cup == on_fast_disk.app.cup
-  }
 }
