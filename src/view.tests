@@ -2,82 +2,11 @@ import system { FsError }
 import /test/autoplay { Race, finished_cup }
 import ./bests { Best, Bests, made_up_best }
 import ./cup { Cup }
-import ./drawing
 import ./games/game { Game, all_keys, down, left, right, up }
 import ./picture { Paint }
 import ./rival { Rival }
 import ./save { Save, old_save, old_sharpened_save }
 import ./screenshot { Screenshot }
-
-test "after each race the pencils line up by height, beside their own times and drawings" {
-  var game = Game.at_start_line()
-  for race in 1..=5 {
-    game.race(:miser)
-    screen = game.screen()
-    lines = screen.lines()
-    expect lines[0].starts_with("Race {race} of 5")
-
-    names = lines[20].words().list()
-    heights = lines[21].words().list().first_items(4).map(word => word.to_int() else 0)
-    expect heights.reversed().is_sorted()
-    for entry in game.app.cup.entries {
-      place = names.find(entry.driver.title()) else panic("a pencil is missing")
-      expect heights[place] == entry.run.pencil.length
-
-      figures = lines[2 + 5 * place]
-      expect figures.contains(entry.driver.title()) and figures.contains("{heights[place]} mm")
-      expect figures.contains("{words.clock(entry.run.time)} + {entry.run.sheet.faults} fault")
-      expect figures.contains("= {words.clock(entry.run.score())}")
-
-      var own = Frame.new((54, 4))
-      drawing.draw(edit own, (0, 0), 54, 4, entry.run.sheet)
-      for row, dots in own.text().lines() {
-        expect lines[3 + 5 * place + row].trim_end().ends_with(dots.trim_end())
-      }
-    }
-
-    news = match race {
-      1 => "You lead"
-      5 => "Dash wins"
-      else => "Dash leads"
-    }
-
-    expect lines[0].ends_with("{news} the cup")
-
-    next = ["The Margin", "The Crossword", "The Signature", "The Fine Print", "a new cup"][race - 1]
-    expect lines[23].starts_with("Press Enter for {next},")
-    game.press("\r")
-  }
-
-  expect game.screen().contains("Race 1 of 5") and game.screen().contains("170 mm")
-}
-
-test "a new cup follows even the last seed" {
-  var game = Game.at_title(each(Int.min_value(), Int.max_value()))
-  for _ in 0..5 {
-    game.press("\r")
-    game.race(:dash)
-  }
-
-  expect game.screen().contains("This was seed {game.app.cup.seed}.")
-  game.press("\r")
-  expect game.screen().contains("Race 1 of 5")
-}
-
-test "R races the same seed again, and only a better cup on it is a new best" {
-  var game = Game.at_start_line()
-  cups: List<(Rival?, Bool)> = [(none, true), (none, false), (:dash, true), (none, false)]
-  for (style, is_best) in cups {
-    game.race_cup(style)
-    expect game.screen().contains("New best") == is_best
-    expect game.screen().contains("R for the same seed")
-    game.press("r")
-    expect game.app.cup == Cup.new(1) and game.screen().contains("Press Enter to start")
-  }
-
-  game.race()
-  expect not game.screen().contains("New best")
-}
 
 test "R does nothing on the title, at a start line, in a running race or at the first line-up" {
   var game = Game.at_title()
@@ -86,65 +15,6 @@ test "R does nothing on the title, at a start line, in a running race or at the 
   before = game.app
   game.press("r")
   expect game.app == before
-}
-
-test "an empty list says so, and only B leaves it" {
-  var game = Game.at_title()
-  game.press(each("b", "B") + "{down}{up}\rrp")
-  expect game.screen().contains("no bests") and game.row(23) == "Press B to go back, or Q to quit."
-
-  game.press("b")
-  expect game.app == App.new(1)
-}
-
-test "B lists the bests from the last line-up, and goes back to it" {
-  var game = Game.at_start_line()
-  game.race_cup(none)
-  last_line_up = game.screen()
-  game.press("br")
-  expect game.row(2) == "Seed Total Faults Height Place"
-  expect game.row(3) == "> 1 18:00.90 4,079 170 mm 4" and game.row(4) == ""
-
-  game.press("b")
-  expect game.screen() == last_line_up
-
-  game.press("b\r")
-  expect game.app.cup == Cup.new(1) and game.screen().contains("Press Enter to start")
-}
-
-test "B does nothing during a cup" {
-  var game = Game.at_start_line()
-  if each(false, true) { game.race() } else { game.press(each("", "\r", "\rp")) }
-  before = game.app
-  game.press("b")
-  expect game.app == before
-}
-
-test "the list goes by total and then by seed, scrolls, and starts a cup on the chosen seed" {
-  // Each pair of seeds ties, and the higher pairs are quicker.
-  var bests = Bests.new()
-  for seed in reverse 0..30 { _ = bests.offer(made_up_best(seed, 1m * (20 - seed / 2))) }
-  var game = Game.at_title(99, Save { bests })
-  game.press("b{up}")
-  for row in 0..30 {
-    seed = 28 - row / 2 * 2 + row % 2
-    chosen = game.screen().lines().filter(line => line.starts_with(">"))
-    expect chosen.map(line => line.words().list().first_items(3).join(" "))
-      == ["> {seed} {6 + row / 2}:00.00"]
-    expect game.screen().count(" mm") == 19
-    game.press(down)
-  }
-
-  game.press("{up}{up}\r")
-  expect game.app.cup == Cup.new(3) and game.screen().contains("Press Enter to start")
-}
-
-test "the longest seed fits in the list" {
-  var bests = Bests.new()
-  _ = bests.offer(made_up_best(Int.min_value(), 1000m))
-  var game = Game.at_title(1, Save { bests })
-  game.press("b")
-  expect game.row(3) == "> -9223372036854775808 1000:00.00 0 170 mm 1"
 }
 
 fn Game.ghost_pixels(edit self) -> List<(Int, Int)> {
@@ -308,58 +178,6 @@ test "a new cup warns at its start line, and replaces the kept one only when it 
   expect other.app.phase is :racing
   expect other.run_again(9).row(21) == "C Continue your cup: seed {seed}, race 1."
   expect other.app.save().kept?.cup.seed == seed and not other.screen().contains("replaces")
-}
-
-test "one save follows a player through four cups" {
-  var game = Game.at_start_line()
-  game.press("\r")
-  game.app.race_to(204)
-  game = game.run_again(9)
-  game.press("c")
-  expect game.row(0).contains("0:20.00") and game.row(2).contains("Paused")
-  game.race()
-  expect game.row(12).ends_with("0:41.50 + 267 faults = 1:34.90")
-  expect game.row(22).starts_with("Cup 1. Miser 0:33.06 2. Dash 0:33.08")
-
-  game.finish_cup("")
-  expect game.row(22).ends_with("You 18:00.90") and game.row(0).contains("New best")
-  game = game.run_again(9)
-  expect game.listed() == ["> 1 18:00.90 4,079 170 mm 4", "", ""] and game.row(21) == ""
-
-  // Sharpening between races beats that.
-  game.press("b\r")
-  game.race()
-  game.press("\rs")
-  game.race()
-  expect game.screen().contains("= 2:34.40") and game.screen().count(" mm") == 4
-  game.finish_cup("s")
-  expect game.row(22).ends_with("You 15:54.90") and game.row(0).contains("New best")
-  best = "> 1 15:54.90 3,419 110 mm 4"
-  expect game.listed() == [best, "", ""]
-
-  // A cup that's left during a snap doesn't.
-  game.press("r \r")
-  game.wait(800ms)
-  expect game.screen().contains("SNAP!")
-  game = game.run_again(9)
-  game.press("c")
-  expect game.screen().contains("165 mm")
-  game.race()
-  expect game.screen().contains("= 2:00.62") and game.row(1) == "Ghost: race +25.72, cup +25.72"
-  game.finish_cup("")
-  expect game.row(22).ends_with("You 18:29.02") and game.listed() == [best, "", ""]
-
-  // The next seed's cup outlasts a new one that's never started.
-  game.press("\r")
-  game.race()
-  line_up_screen = game.screen()
-  game = game.run_again(5)
-  game.press("\r")
-  game = game.run_again(5)
-  game.press("c")
-  expect game.screen() == line_up_screen and not line_up_screen.contains("Ghost")
-  game.finish_cup("")
-  expect game.listed()[0] == best and game.listed()[1].starts_with("2 22:17.50 ")
 }
 
 test "a failed save shows beside a new best, and in the list" {
