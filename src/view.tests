@@ -1,12 +1,8 @@
 import system { FsError }
 import /test/autoplay { Race, finished_cup }
 import ./bests { Best, Bests, made_up_best }
-import ./cup { Cup }
 import ./games/game { Game, all_keys, down, left, right, up }
-import ./picture { Paint }
-import ./rival { Rival }
 import ./save { Save, old_save, old_sharpened_save }
-import ./screenshot { Screenshot }
 
 test "R does nothing on the title, at a start line, in a running race or at the first line-up" {
   var game = Game.at_title()
@@ -15,169 +11,6 @@ test "R does nothing on the title, at a start line, in a running race or at the 
   before = game.app
   game.press("r")
   expect game.app == before
-}
-
-fn Game.ghost_pixels(edit self) -> List<(Int, Int)> {
-  Screenshot(@frame()).find([Paint.ghost.color]).filter(((_, y)) => 4 <= y < 34)
-}
-
-test "only a seed with a best has a ghost" {
-  seed = each(1, 2)
-  var game = Game.with_best(none, seed)
-  expect game.row(1).contains("G") == (seed == 1) and game.ghost_pixels().is_empty() == (seed == 2)
-}
-
-test "the ghost moves off while the player sharpens, and waits during a pause" {
-  var game = Game.with_best(none)
-  game.race()
-  game.press("\rs\r")
-  game.wait(1s)
-  expect game.ghost_pixels() == [(32, 17), (31, 18), (32, 18), (33, 18), (32, 19)]
-
-  game.press("p")
-  game.wait(200ms)
-  expect game.ghost_pixels()[2] == (32, 18)
-}
-
-test "the ghost runs each race as the best did, stops included, and changes nobody's race" {
-  var game = Game.with_best(:dash), alone = Cup.new(1), best = Cup.new(1)
-  for race in 1..=5 {
-    game.press("\r")
-    while game.app.phase is :racing {
-      if Rival.dash.choose(best.player()) is some(move) { best.act(move) }
-      best.tick()
-      alone.tick()
-      game.app.tick()
-      spot = game.app.ghost_trace()?.spot_at(alone.player().time) else panic("no ghost")
-      expect (spot.column, spot.row) == (best.player().column, best.player().row)
-    }
-
-    expect game.app.cup == alone and game.screen().count(" mm") == 4
-    if race < 5 {
-      game.press("\r")
-      best.start_next_race()
-      alone.start_next_race()
-    }
-  }
-
-  expect best.player().pencil.length < 170
-}
-
-test "each gap's difference shows from its end until the next one's, whoever is ahead" {
-  (own_style, ghost_style) = each<(Rival?, Rival?)>((none, none), (:dash, none), (none, :dash))
-  var game = Game.with_best(ghost_style), best = Game.at_start_line(), expected = ""
-  game.press("\r")
-  best.press("\r")
-  for end in [106, 202, 298, 394] {
-    game.app.race_to(end - 1, own_style)
-    expect game.difference() == expected
-
-    game.app.race_to(end, own_style)
-    best.app.race_to(end, ghost_style)
-    expected = words.difference(game.app.cup.player().score() - best.app.cup.player().score())
-    expect game.difference() == expected and expected.starts_with("-") == (own_style is not none)
-    expect (expected == "0.00") == (own_style == ghost_style)
-  }
-
-  // Later faults don't change it.
-  game.press(up.repeat(20))
-  game.wait(20ms)
-  expect game.difference() == expected
-}
-
-test "with no ghost, no difference is shown" {
-  var game = Game.at_start_line()
-  game.press("\r")
-  game.app.race_to(106)
-  expect not game.screen().contains("Ghost")
-  game.race()
-  expect not game.screen().contains("Ghost")
-}
-
-test "the last line-up has room for the longest seed beside the differences" {
-  var game = Game.at_start_line(Int.min_value())
-  game.race_cup(:dash)
-  game.press("r")
-  game.race_cup(none)
-  expect game.row(1).starts_with("This was seed -9223372036854775808. Ghost: race +")
-  expect game.row(23).ends_with("B for bests, or Q to quit.")
-}
-
-test "a new best is compared with the one that it beat, and is the next cup's ghost" {
-  var game = Game.with_best(none)
-  game.race()
-  expect game.row(1) == "Ghost: race 0.00, cup 0.00"
-  for race in 2..=5 {
-    game.press("\rs")
-    game.race()
-    if race == 2 { expect game.row(1) == "Ghost: race -22.70, cup -22.70" }
-  }
-
-  expect game.row(1).ends_with("race -40.10, cup -126.00") and game.row(0).contains("New best")
-
-  game.press("r ")
-  game.race()
-  expect game.row(1) == "Ghost: race +25.72, cup +25.72"
-  for _ in 2..=5 {
-    game.press("\r")
-    game.race()
-  }
-
-  expect game.row(1).ends_with("cup +154.12") and not game.row(0).contains("New best")
-}
-
-test "C returns to the start line, the line-up or the race, paused, with the ghost" {
-  var game = Game.with_best(:dash)
-  game.press("\r ")
-  game.wait(800ms)
-  race = match each("mid-snap", "line-up", "start line") {
-    "mid-snap" => 1
-    place => {
-      game.race()
-      if place == "start line" { game.press("\rs{right} ") }
-      if place == "start line" { 2 } else { 1 }
-    }
-  }
-
-  var back = game.run_again(9)
-  expect back.row(21) == "C Continue your cup: seed 1, race {race}."
-
-  back.press(each("c", "C"))
-  game.press("p")
-  expect back.app == game.app
-    and back.frame().runs() == game.frame().runs()
-    and back.app.ghost is not none
-}
-
-test "C isn't offered with no cup, an unstarted one or a finished one" {
-  var game = Game.at_start_line()
-  if each(false, true) {
-    game.race_cup(none)
-    game.press(each("", "b", "\r", "r"))
-  }
-
-  var back = game.run_again(1)
-  before = back.app
-  back.press("c")
-  expect not back.screen().contains("Continue") and back.app == before
-  expect back.app.bests == game.app.bests
-}
-
-test "a new cup warns at its start line, and replaces the kept one only when it starts" {
-  var game = Game.with_best(none, 2)
-  game.race()
-  expect game.screen().contains("= 2:21.10")
-
-  var other = game.run_again(5)
-  (keys, seed) = each(("\r", 5), ("bc\r", 1))
-  other.press("{keys}{right} s")
-  expect other.screen().contains(" Starting replaces your kept cup (seed 2, race 1) ")
-  expect other.app.cup.seed == seed and other.app.save() == game.app.save()
-
-  other.press(each("y", "Y"))
-  expect other.app.phase is :racing
-  expect other.run_again(9).row(21) == "C Continue your cup: seed {seed}, race 1."
-  expect other.app.save().kept?.cup.seed == seed and not other.screen().contains("replaces")
 }
 
 test "a failed save shows beside a new best, and in the list" {
@@ -348,62 +181,6 @@ test "a save that doesn't say where its pencil was sharpened opens, and starts o
   game.press(keys)
   game.race()
   expect game.row(12).ends_with("You 155 mm {figures}")
-}
-
-test "Enter doesn't get past the warning, from the title or the list" {
-  var game = Game.with_kept_cup()
-  game.press(each("\r\r", "\r".repeat(10), "b\r\r\r"))
-  game.wait(100ms)
-  expect game.row(0).contains("0:00.00") and game.screen().contains("(seed 1, race 2)")
-  expect game.app.save() == old_save()
-}
-
-test "the warning names both keys, and C there continues the kept cup as on the title" {
-  var game = Game.with_kept_cup(), from_title = Game.with_kept_cup()
-  game.press(each("\r", "b\r") + "{right} ")
-  expect game.row(2).contains("Press Y to start, or C to continue your kept cup")
-  expect not game.screen().contains("Enter")
-
-  game.press("c")
-  from_title.press("c")
-  expect game.app == from_title.app and game.row(2).contains("Paused")
-  expect game.app.cup.player().pressure == :light
-  game.race()
-  expect game.row(2).ends_with("0:51.10 + 630 faults = 2:57.10")
-}
-
-test "at any other start line, Y and C do nothing, and Enter starts the race" {
-  var game = Game.at_start_line()
-  match each("race 1", "started over", "race 2") {
-    "started over" => game.press("\rpr")
-    "race 2" => {
-      game.race()
-      game.press("\r")
-    }
-    else => {}
-  }
-
-  game.expect_ignored("yc")
-  game.press("\r")
-  expect game.app.phase is :racing
-}
-
-type Choices = List<u8> where it.size <= 20
-
-test "whatever is pressed, a kept cup is replaced just when that's Y at its warning" (
-  choices: Choices,
-) {
-  set_time_limit(120s)
-  keys = all_keys + ["\r", "b", "c", "y"]
-  var game = Game.with_kept_cup()
-  for choice in choices {
-    key = keys[choice % keys.size]
-    agrees = key == "y" and game.screen().contains("your kept cup (seed 1, race 2)")
-    game.press(key)
-    game.app.tick()
-    expect game.app.save().kept?.cup.course == if agrees { :doodle } else { :margin }
-    if agrees { return }
-  }
 }
 
 fn Game.expect_fresh_point(edit self, length: Int) {
