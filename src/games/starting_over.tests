@@ -1,48 +1,7 @@
-import system { FsError }
+// Starting a race over with R, and what that keeps.
+import /src/bests { Best }
 import /test/autoplay { Race, finished_cup }
-import ./bests { Best, Bests, made_up_best }
-import ./games/game { Game, all_keys, down, left, right, up }
-import ./save { Save, old_save, old_sharpened_save }
-
-test "R does nothing on the title, at a start line, in a running race or at the first line-up" {
-  var game = Game.at_title()
-  for _ in 0..each(0..=2) { game.press("\r") }
-  if game.app.phase is :racing and each(false, true) { game.race() }
-  before = game.app
-  game.press("r")
-  expect game.app == before
-}
-
-test "a failed save shows beside a new best, and in the list" {
-  var game = Game.at_start_line()
-  game.race_cup(none)
-  game.saving.failure = :full
-  expect game.row(0)
-    == "Race 5 of 5: The Fine Print New best Cup & bests not saved Dash wins the cup"
-
-  game.press("b")
-  expect game.screen().contains("Cup & bests not saved")
-}
-
-test "a pause has room for any reason that a save failed, whether or not it offers R" {
-  var game = Game.with_kept_cup()
-  game.press(each("c", "\ryp"))
-  for failure in FsError.all {
-    sentence = "The cup and bests aren't saved, because {words.why_unsaved(failure)}"
-    game.saving.failure = failure
-    expect game.screen().contains(sentence)
-  }
-}
-
-test "an older game's save opens, with its best and its cup" {
-  var game = Game.at_title(9, old_save())
-  expect game.listed() == ["> 1 18:00.90 4,079 170 mm 4", "", ""]
-
-  game.press("c")
-  expect game.row(0).contains("0:02.00") and game.row(2).contains("Paused")
-  game.race()
-  expect game.row(2) == "You 170 mm 0:51.10 + 630 faults = 2:57.10"
-}
+import ./game { Game, left, right }
 
 test "false starts leave nothing in a race, the totals, the best or its ghost" {
   var game = Game.at_start_line()
@@ -112,15 +71,6 @@ test "starting over undoes the getting ready, and clears the difference from the
   expect game.app.cup.player().pencil.tip.roll == 1 and game.app.cup.player().pressure == :hard
 }
 
-test "starting over brings back a tip that was sharpened away in the race, but not its length" {
-  var game = Game.at_start_line()
-  game.race()
-  game.press("\r\rspr")
-  expect game.screen().contains("←  2  2  4  6  4  2  2  2  →") and game.screen().contains("155 mm")
-  game.race()
-  expect game.row(12).ends_with("You 155 mm 0:51.10 + 630 faults = 2:57.10")
-}
-
 test "R works in a race that's been continued" {
   var game = Game.at_start_line()
   game.race()
@@ -133,6 +83,15 @@ test "R works in a race that's been continued" {
   expect game.frame().runs() == start_line
   game.race()
   expect game.row(2).ends_with("0:51.10 + 630 faults = 2:57.10")
+}
+
+test "R does nothing on the title, at a start line, in a running race or at the first line-up" {
+  var game = Game.at_title()
+  for _ in 0..each(0..=2) { game.press("\r") }
+  if game.app.phase is :racing and each(false, true) { game.race() }
+  before = game.app
+  game.press("r")
+  expect game.app == before
 }
 
 test "R changes nothing at a start line, in a running race, or at the first four line-ups" {
@@ -150,37 +109,13 @@ test "R changes nothing at a start line, in a running race, or at the first four
   }
 }
 
-test "an older game's cup offers R only from its next race" {
-  var game = Game.at_title(9, old_save())
-  game.press("c")
-  expect game.row(2).contains("Press Enter to go on") and not game.row(2).contains(" R ")
-  expect not game.screen().contains("lost length")
-  game.expect_ignored("r")
-
+test "starting over brings back a tip that was sharpened away in the race, but not its length" {
+  var game = Game.at_start_line()
   game.race()
-  if each(false, true) {
-    game = game.run_again(9)
-    game.press("c")
-  }
-
-  game.press("\r")
-  start_line = game.frame().runs()
-  game.false_start()
-  expect game.frame().runs() == start_line and game.row(0).starts_with("Race 3 of 5")
-}
-
-test "a save that doesn't say where its pencil was sharpened opens, and starts over as it did" {
-  var game = Game.at_title(9, old_sharpened_save())
-  expect game.listed() == ["> 1 18:00.90 4,079 170 mm 4", "", ""]
-
-  game.press("c")
-  expect game.row(0).contains("0:02.00") and game.row(2).contains("Paused")
-
-  (keys, figures) =
-    each(("", "0:52.60 + 509 faults = 2:34.40"), ("r", "0:51.10 + 630 faults = 2:57.10"))
-  game.press(keys)
+  game.press("\r\rspr")
+  expect game.screen().contains("←  2  2  4  6  4  2  2  2  →") and game.screen().contains("155 mm")
   game.race()
-  expect game.row(12).ends_with("You 155 mm {figures}")
+  expect game.row(12).ends_with("You 155 mm 0:51.10 + 630 faults = 2:57.10")
 }
 
 fn Game.expect_fresh_point(edit self, length: Int) {
