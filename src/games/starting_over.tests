@@ -85,21 +85,16 @@ test "R works in a race that's been continued" {
   expect game.row(2).ends_with("0:51.10 + 630 faults = 2:57.10")
 }
 
-test "R does nothing on the title, at a start line, in a running race or at the first line-up" {
+test "R does nothing on the title, at a start line, in a running race or at the first four line-ups" {
   var game = Game.at_title()
-  for _ in 0..each(0..=2) { game.press("\r") }
-  if game.app.phase is :racing and each(false, true) { game.race() }
-  before = game.app
-  game.press("r")
-  expect game.app == before
-}
-
-test "R changes nothing at a start line, in a running race, or at the first four line-ups" {
-  var game = Game.at_start_line()
+  game.expect_ignored("r")
+  game.press("\r")
   for race in 1..=4 {
+    game.expect_ignored("r")
     game.press(right)
     game.expect_ignored("r")
     game.press("{left}\r")
+    game.expect_ignored("r")
     game.app.race_to(24)
     game.expect_ignored("r")
     game.race()
