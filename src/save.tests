@@ -11,17 +11,17 @@ pub fn sample_save() -> Save {
   Save { bests, kept: Frozen.of(Kept { cup, stage: :race }) }
 }
 
-// The game wrote this before a race could be started over. It has a best on seed 1, and another cup
-// on that seed that was left at 0:02 in race 2. No key was pressed in any of their races.
+// The save's first layout is from before a race could be started over. This one has a best on seed
+// 1, and another cup on it that was left at 0:02 in race 2. No key was pressed in any race.
 const first_layout: [u8] = embed "first_layout.save.gz"
 
-pub fn old_save() -> Save { decode(gzip.decompress(first_layout)) }
+pub fn first_layout_save() -> Save { decode(gzip.decompress(first_layout)) }
 
-// The game wrote this before a start line's sharpening outlasted a start over. It's like the one
-// above, except that the pencil was sharpened at race 2's start line.
+// The second layout didn't keep a start line's sharpening, or how long a snap's banner had shown.
+// This save is like the one above, except that the pencil was sharpened at race 2's start line.
 const second_layout: [u8] = embed "second_layout.save.gz"
 
-pub fn old_sharpened_save() -> Save { decode(gzip.decompress(second_layout)) }
+pub fn second_layout_save() -> Save { decode(gzip.decompress(second_layout)) }
 
 fn small_save() -> List<u8> {
   var bests = Bests.new()

@@ -9,7 +9,7 @@ import ./app { App }
 import ./bests { Bests, made_up_best }
 import ./lane { Course }
 import ./main as program
-import ./save { Save, old_save, sample_save }
+import ./save { Save, first_layout_save, sample_save }
 import ./screenshot { clocks_shown }
 
 fn screen(game: HostProcess) -> Text {
@@ -270,7 +270,7 @@ test "no best is lost, whenever the game is killed or its disk fails" with scena
 
 test "the next save makes a removed folder again, with the cup, the bests and the lock"
     with scenarios {
-  contents = save.encode(Save { bests: old_save().bests })
+  contents = save.encode(Save { bests: first_layout_save().bests })
   scenarios.run(program.main, autostart: false, () => {
     write_file("stub/save", contents)
     first = start_game("--seed 9 --save stub/save")

@@ -39,7 +39,7 @@ pub fn Game.with_best(style: Rival?, seed: Int = 1) -> Game {
 }
 
 // At the title of seed 9. Seed 1 has a best, and another cup on it was left at 0:02 in race 2.
-pub fn Game.with_kept_cup() -> Game { Game.at_title(9, save.old_save()) }
+pub fn Game.with_kept_cup() -> Game { Game.at_title(9, save.first_layout_save()) }
 
 // The title of a new game with this seed, after leaving this one.
 pub fn Game.run_again(self, seed: Int) -> Game {

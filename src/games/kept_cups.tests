@@ -1,5 +1,5 @@
 // Continuing a kept cup, and the warning that a new one would replace it.
-import /src/save { old_save }
+import /src/save { first_layout_save }
 import ./game { Game, all_keys, right }
 
 test "C returns to the start line, the line-up or the race, paused, with the ghost" {
@@ -61,7 +61,7 @@ test "Enter doesn't get past the warning, from the title or the list" {
   game.press(each("\r\r", "\r".repeat(10), "b\r\r\r"))
   game.wait(100ms)
   expect game.row(0).contains("0:00.00") and game.screen().contains("(seed 1, race 2)")
-  expect game.app.save() == old_save()
+  expect game.app.save() == first_layout_save()
 }
 
 test "the warning names both keys, and C there continues the kept cup as on the title" {

@@ -1,9 +1,9 @@
 // Saves that the two older versions wrote.
-import /src/save { old_save, old_sharpened_save }
+import /src/save { first_layout_save, second_layout_save }
 import ./game { Game }
 
 test "an older game's save opens, with its best and its cup" {
-  var game = Game.at_title(9, old_save())
+  var game = Game.at_title(9, first_layout_save())
   expect game.listed() == ["> 1 18:00.90 4,079 170 mm 4", "", ""]
 
   game.press("c")
@@ -13,7 +13,7 @@ test "an older game's save opens, with its best and its cup" {
 }
 
 test "an older game's cup offers R only from its next race" {
-  var game = Game.at_title(9, old_save())
+  var game = Game.at_title(9, first_layout_save())
   game.press("c")
   expect game.row(2).contains("Press Enter to go on") and not game.row(2).contains(" R ")
   expect not game.screen().contains("lost length")
@@ -32,7 +32,7 @@ test "an older game's cup offers R only from its next race" {
 }
 
 test "a save that doesn't say where its pencil was sharpened opens, and starts over as it did" {
-  var game = Game.at_title(9, old_sharpened_save())
+  var game = Game.at_title(9, second_layout_save())
   expect game.listed() == ["> 1 18:00.90 4,079 170 mm 4", "", ""]
 
   game.press("c")
