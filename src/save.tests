@@ -23,6 +23,11 @@ const second_layout: [u8] = embed "second_layout.save.gz"
 
 pub fn second_layout_save() -> Save { decode(gzip.decompress(second_layout)) }
 
+// Space was pressed at race 1's start line on seed 1, and the race was left at 0:01.20, mid-snap.
+const second_layout_mid_snap: [u8] = embed "second_layout_mid_snap.save.gz"
+
+pub fn second_layout_save_mid_snap() -> Save { decode(gzip.decompress(second_layout_mid_snap)) }
+
 fn small_save() -> List<u8> {
   var bests = Bests.new()
   _ = bests.offer(made_up_best(1, 1m))

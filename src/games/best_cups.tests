@@ -3,8 +3,8 @@ import /src/app { App }
 import /src/bests { Bests, made_up_best }
 import /src/cup { Cup }
 import /src/rival { Rival }
-import /src/save { Save }
-import ./game { Game, down, up }
+import /src/save { Save, first_layout_save }
+import ./game { Game, down, left, right, up }
 
 test "R races the same seed again, and only a better cup on it is a new best" {
   var game = Game.at_start_line()
@@ -43,6 +43,19 @@ test "B lists the bests from the last line-up, and goes back to it" {
 
   game.press("b\r")
   expect game.app.cup == Cup.new(1) and game.screen().contains("Press Enter to start")
+}
+
+test "the list ignores the other screens' keys, and goes back to a title that offers the cup" {
+  var game = Game.at_title(1, first_layout_save())
+  title = game.frame().runs()
+  game.expect_same_screen(["y"])
+
+  game.press("b")
+  expect game.row(0).starts_with("Your best cups")
+  game.expect_same_screen(["y", "c", "r", "p", "s", " ", left, right])
+
+  game.press("b")
+  expect game.frame().runs() == title and game.row(21) == "C Continue your cup: seed 1, race 2."
 }
 
 test "B does nothing during a cup" {

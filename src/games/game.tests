@@ -118,3 +118,12 @@ pub fn Game.expect_ignored(edit self, keys: Str) {
   @press(keys)
   expect @app == before
 }
+
+// None of these keys changes the screen or its colors.
+pub fn Game.expect_same_screen(edit self, keys: [Text]) {
+  before = @frame().runs()
+  for key in keys {
+    @press(key)
+    expect @frame().runs() == before
+  }
+}

@@ -1,6 +1,6 @@
 // Continuing a kept cup, and the warning that a new one would replace it.
 import /src/save { first_layout_save }
-import ./game { Game, all_keys, right }
+import ./game { Game, all_keys, right, up }
 
 test "C returns to the start line, the line-up or the race, paused, with the ghost" {
   var game = Game.with_best(:dash)
@@ -76,6 +76,19 @@ test "the warning names both keys, and C there continues the kept cup as on the 
   expect game.app.cup.player().pressure == :light
   game.race()
   expect game.row(2).ends_with("0:51.10 + 630 faults = 2:57.10")
+}
+
+test "at the warning, Space counts for the new cup, and S, P, R, ↑ and B do nothing" {
+  var game = Game.at_start_line(1, first_layout_save())
+  expect game.row(3).contains("Starting replaces your kept cup (seed 1, race 2)")
+  game.expect_same_screen(["s", "p", "r", up, "b"])
+
+  game.press(" y")
+  expect game.screen().contains("Pressure HARD")
+  game.wait(800ms)
+  expect game.screen().contains("SNAP!")
+  game.race()
+  expect game.screen().contains("You    165 mm   0:42.02 + 393 faults  = 2:00.62")
 }
 
 test "at any other start line, Y and C do nothing, and Enter starts the race" {

@@ -1,5 +1,5 @@
 // Saves that the two older versions wrote.
-import /src/save { first_layout_save, second_layout_save }
+import /src/save { first_layout_save, second_layout_save, second_layout_save_mid_snap }
 import ./game { Game }
 
 test "an older game's save opens, with its best and its cup" {
@@ -43,4 +43,18 @@ test "a save that doesn't say where its pencil was sharpened opens, and starts o
   game.press(keys)
   game.race()
   expect game.row(12).ends_with("You 155 mm {figures}")
+}
+
+test "a save that doesn't say how long a snap has shown announces it until the stop ends" {
+  var game = Game.at_title(1, second_layout_save_mid_snap())
+  game.press("c\r")
+  expect game.row(0).contains("0:01.20")
+  while not game.row(0).contains("0:01.72") {
+    expect game.row(2).contains("SNAP! Press S to sharpen")
+    game.wait(20ms)
+  }
+
+  expect not game.screen().contains("SNAP") and game.app.cup.player().stop is none
+  game.race()
+  expect game.screen().contains("= 2:00.62")
 }

@@ -1,7 +1,7 @@
 // Starting a race over with R, and what that keeps.
 import /src/bests { Best }
 import /test/autoplay { Race, finished_cup }
-import ./game { Game, left, right }
+import ./game { Game, left, right, up }
 
 test "false starts leave nothing in a race, the totals, the best or its ghost" {
   var game = Game.at_start_line()
@@ -163,4 +163,22 @@ test "a pause warns that length stays lost, and a later start line's sharpening 
   game.expect_fresh_point(135)
   game.race()
   expect game.screen().contains("135 mm   0:52.60 + 509 faults  = 2:34.40")
+}
+
+test "a start line's sharpening that leaves a stub outlasts a snap and a start over" {
+  var game = Game.at_start_line()
+  for _ in 0..7 { game.press("\r{up}spr") }
+  expect game.row(22).contains("Pencil 65 mm")
+  game.race()
+  expect game.screen().contains("= 1:34.90")
+
+  game.press("\rs \r")
+  game.wait(2300ms)
+  expect game.screen().contains("SNAP!") and not game.screen().contains("Press S to sharpen")
+
+  game.press("pr")
+  game.expect_fresh_point(50)
+  expect game.screen().contains("50 mm, a stub")
+  game.race()
+  expect game.screen().contains("0:52.60 + 509 faults  = 2:34.40")
 }
