@@ -1,9 +1,10 @@
 // These tests run whole games, one after another or at once, on a simulated machine.
+import file_details
 import io
 import extra/tui
 import server/scenarios {
-  HostProcess, main_host, power_loss, read_file_bytes, set_disk_fault, start_command, wait,
-  write_file,
+  HostProcess, main_host, power_loss, read_file_bytes, remove_file, set_disk_fault, start_command,
+  wait, write_file,
 }
 import ./app { App }
 import ./bests { Bests, made_up_best }
@@ -100,6 +101,27 @@ test "a save that's damaged, foreign or in use is refused by name, and left as i
     press(other, "\r\r", "0:00.")
     for game in [first, other] { quit(game) }
     expect read_file_bytes("whole") == contents and read_file_bytes("other") is not none
+  })
+}
+
+test "a save that's a link to itself can't be read, and gets no lock file" with scenarios {
+  scenarios.run(program.main, autostart: false, () => {
+    main_host()
+      .run_function(() => file_details.make_symlink("loop", "loop") catch e { panic("{e}") })
+    expect refusal_of("loop").starts_with("stub: the save can't be read")
+    expect read_file_bytes("loop.lock") is none
+  })
+}
+
+test "looking at the bests leaves the save as it was, byte for byte" with scenarios {
+  contents = save.encode(sample_save())
+  scenarios.run(program.main, autostart: false, () => {
+    write_file("save", contents)
+    game = start_game("--seed 1 --save save")
+    press(game, "yb", "Your best cups")
+    press(game, "ycrps \x1b[D\x1b[Cb", "Continue your cup")
+    quit(game)
+    expect read_file_bytes("save") == contents
   })
 }
 
@@ -289,6 +311,26 @@ test "the next save makes a removed folder again, with the cup, the bests and th
   })
 }
 
+test "the next save makes a removed working folder again" with scenarios {
+  scenarios.run(program.main, autostart: false, () => {
+    first = start_game("--seed 1 --save save")
+    press(first, "\r\r", "0:01.")
+    main_host().run_function(() => io.remove_tree("/here") catch e { panic("{e}") })
+    press(first, "s", "155 mm")
+    expect not screen(first).contains("saved")
+    quit(first)
+    main_host().run_function(() => {
+      expect (io.list_names("/here") catch e { panic("{e}") }) == ["save", "save.lock"]
+    })
+
+    // Every game on this machine still starts in the removed folder, so this one names the new one.
+    second = start_game("--save /here/save")
+    expect screen(second).contains("Continue your cup: seed 1, race 1.")
+    press(second, "c", "155 mm")
+    quit(second)
+  })
+}
+
 test "a save that's replaced is left alone, and a pause says why nothing is saved" with scenarios {
   replacement = save.encode(sample_save())
   scenarios.run(program.main, autostart: false, () => {
@@ -298,6 +340,33 @@ test "a save that's replaced is left alone, and a pause says why nothing is save
     press(game, "sp", "The cup and bests aren't saved, because the save has changed")
     quit(game)
     expect read_file_bytes("save") == replacement
+  })
+}
+
+test "a game whose lock is taken by another says so, and saves again once that one has quit"
+    with scenarios {
+  scenarios.run(program.main, autostart: false, () => {
+    first = start_game("--seed 1 --save save")
+    press(first, "\r\r", "0:01.")
+    press(first, "p", "Paused")
+    remove_file("save.lock")
+    second = start_game("--save save")
+    press(
+      first,
+      "\rsp",
+      "The cup and bests aren't saved, because the save is in use by another game",
+    )
+
+    quit(second)
+    press(first, "r", "Press Enter to start")
+    start_line = screen(first)
+    expect not start_line.contains("saved")
+    first.signal(:kill)
+
+    third = start_game("--save save")
+    press(third, "c", "Press Enter to start")
+    expect screen(third) == start_line and start_line.contains("155 mm")
+    quit(third)
   })
 }
 
