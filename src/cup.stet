@@ -34,7 +34,8 @@ pub type Cup {
   pub readonly entries: [Entry; 4],
   pub readonly trace: Trace = Trace.new(0s),
   pub readonly earlier_traces: List<Trace> = [],
-  // The pencils as they first came to this race's start line. An older game's save has none.
+  // The pencils as they first came to this race's start line. A race that was continued from the
+  // save's first layout has none.
   pub readonly start_pencils: [Pencil; 4]? = none,
   pub readonly restarts: Size = 0,  // how often any of its races has been started over
   pub readonly is_sharpened_at_start: Bool = false,  // the player's pencil, for this race

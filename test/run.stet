@@ -1,6 +1,7 @@
 // Types into the built program, PROGRAM, on a terminal of its own, and checks what it draws.
 //
-// Keep this to starting, a key or two and quitting. Test whole screens with a ui.Session.
+// This is for what a simulation can't show: the real speed with 200 bests, and a real kill. Whole
+// screens are tested in src/games.
 import exec
 import net
 import settings
@@ -32,8 +33,6 @@ fn with_game<E>(play: fn(exec.Child, net.Conn, edit tui.Pane) fails E) {
   }
 
   started = Clock.monotonic()
-
-  // To pass arguments, write "{program} ARG" in place of `program`.
   :started(child) = exec.start(program, options) else panic("it didn't start")
   terminal = Exec.stream(child, :input) else panic("it has no terminal")
   var screen = tui.Pane.new(80, 24, 0)
