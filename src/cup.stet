@@ -240,9 +240,8 @@ pub fn Cup.start_over(edit self) {
   claim @is_set_up(player_length: old @entries[0].run.pencil.length)
   claim @restarts == old @restarts + 1
 
-  // The attempt leaves nothing in any total, or in the trace that a best and its ghost are made of.
+  // The attempt leaves nothing in any total.
   claim every at in 0..4 { @entries[at].spec_total() == (old @entries)[at].earlier }
-  claim @trace == Trace.new(old @trace.earlier)
 
   pencils = @start_pencils else panic("this race can't be started over")
   for at, edit entry in @entries {

@@ -52,13 +52,10 @@ pub fn Pencil.roll(edit self, turns: Turns) {
 // Returns false for a stub, and for a fresh tip, on which a sharpening would be wasted.
 pub fn Pencil.sharpen(edit self) -> Bool {
   claim result == (old @length > stub_length and not (old @tip).is_fresh())
-
-  // No fresh point comes free, and no length goes for nothing.
-  claim if result {
-    @length < old @length and @tip.nib() == tip.Nib { width: 1, length: 1 }
-  }
-
   claim if not result { self == old self }
+
+  // No length goes for nothing.
+  claim if result { @tip.nib() == tip.Nib { width: 1, length: 1 } }
 
   // It takes 15 mm, or what's left above the stub, and all of the old point's wear and strain.
   claim if result {

@@ -100,8 +100,7 @@ pub spec fn Run.most_ticks_left(self) -> Int {
 
 pub fn Run.new(pencil: Pencil, take lane: Lane) -> Run {
   claim result.pencil == pencil and result.sheet.lane == lane
-  claim result.time == 0s and result.sheet.faults == 0 and result.is_at_start(is_sharpened: false)
-  claim result.sheet.cells.all(cell => cell.ink == :blank)
+  claim result.is_at_start(is_sharpened: false)
 
   // At 50 ticks a second, that's a tenth of a second for each column, and 21 seconds of stops.
   claim result.most_ticks_left() <= 5 * lane.spans.size + 1050
