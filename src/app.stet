@@ -2,7 +2,7 @@
 import ./bests { Best, Bests }
 import ./cup { Cup }
 import ./lane { Course }
-import ./run { Move, tick_time }
+import ./run { Delay, Move, tick_time }
 import ./save { Kept, Save, Stage }
 import ./trace { Trace }
 
@@ -171,23 +171,19 @@ pub fn App.act(edit self, move: Move) {
     == (old @cup.is_sharpened_at_start
       or (old @phase is :ready and @cup.entries[0].run.pencil.length < length))
 
-  before = @stop_counts()
-  if @phase is :racing { @cup.act(move) }
-  if @phase is :ready and move is not :up | :down { @cup.get_ready(move) }
-  @note_stops(before)
-}
+  begun = match @phase {
+    :racing => @cup.act(move)
+    :ready if move is not :up | :down => @cup.get_ready(move)
+    else => return
+  }
 
-data StopCounts { snaps: Size, sharpenings: Size }
-
-fn App.stop_counts(self) -> StopCounts {
-  StopCounts { snaps: @cup.player().snaps, sharpenings: @cup.player().sharpenings }
+  @note_stop(begun)
 }
 
 // A new snap makes its banner due, and a new sharpening takes that away.
-fn App.note_stops(edit self, before: StopCounts) {
-  now = @stop_counts()
-  if now.snaps > before.snaps { @snap_shown = 0s }
-  if now.sharpenings > before.sharpenings { @snap_shown = none }
+fn App.note_stop(edit self, begun: Delay?) {
+  if begun is :snapped { @snap_shown = 0s }
+  if begun is :sharpening { @snap_shown = none }
 }
 
 // A snap's banner is hidden while a save is under way, so that time doesn't count toward its
@@ -222,9 +218,8 @@ pub fn App.tick(edit self, is_saving: Bool = false) {
     @snap_shown = if shown < snap_banner_time { shown + tick_time } else { none }
   }
 
-  before = @stop_counts()
-  @cup.tick()
-  @note_stops(before)
+  begun = @cup.tick()
+  @note_stop(begun)
   if @cup.is_race_over() { (@phase, @snap_shown) = (:line_up, none) }
   if @cup.is_over() { @is_new_best = @bests.offer(Best.of(@cup)) }
 }

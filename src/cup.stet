@@ -3,7 +3,7 @@ import bytes { Bytes }
 import ./lane { Course, Lane }
 import ./pencil { Pencil }
 import ./rival { Rival }
-import ./run { Move, Run }
+import ./run { Delay, Move, Run }
 import ./tip
 import ./trace { Trace }
 
@@ -117,7 +117,10 @@ pub fn Cup.next_course(self) -> Course? { Course.all.get(Int(@course) + 1) }
 
 pub fn Cup.is_over(self) -> Bool { @is_race_over() and @next_course() is none }
 
-pub fn Cup.act(edit self, move: Move) {
+// Returns the stop that this move began, if any.
+pub fn Cup.act(edit self, move: Move) -> ignorable Delay? {
+  claim result == @entries[0].run.stop_begun_since((old @entries)[0].run)
+
   // The player's keys reach the player's run and no rival's, and can't put off the finish.
   claim @entries[0].run == (old @entries)[0].run.after_move(move)
   claim every at in 1..4 { @entries[at] == (old @entries)[at] }
@@ -127,7 +130,7 @@ pub fn Cup.act(edit self, move: Move) {
 }
 
 // A move at the start line. A sharpening there belongs to the race, and not to one attempt.
-pub fn Cup.get_ready(edit self, move: Move) {
+pub fn Cup.get_ready(edit self, move: Move) -> Delay? {
   claim @entries[0].run == (old @entries)[0].run.after_move(move)
   claim every at in 1..4 { @entries[at] == (old @entries)[at] }
 
@@ -136,21 +139,26 @@ pub fn Cup.get_ready(edit self, move: Move) {
   claim @is_sharpened_at_start
     == (old @is_sharpened_at_start or (sharpens and not (old @entries)[0].run.is_finished()))
 
-  sharpenings = @player().sharpenings
-  @act(move)
-  if @player().sharpenings > sharpenings { @is_sharpened_at_start = true }
+  begun = @act(move)
+  if begun is :sharpening { @is_sharpened_at_start = true }
+  begun
 }
 
 // Once the player has finished, the rivals finish at once, so that nobody has to wait for them.
-pub fn Cup.tick(edit self) {
+// Returns the stop that the player began in this tick, if any.
+pub fn Cup.tick(edit self) -> ignorable Delay? {
+  claim result == @entries[0].run.stop_begun_since((old @entries)[0].run)
+
   // Each tick brings the player nearer the finish, and no rival can keep the game waiting there.
   claim terminates
   claim @entries[0].run.is_finished()
     or @entries[0].run.most_ticks_left() < (old @entries)[0].run.most_ticks_left()
   claim @is_race_over() == @entries[0].run.is_finished()
 
-  tick_all(edit @entries)
+  begun = @entries[0].run.tick()
+  tick_rivals(edit @entries)
   @trace.record(@entries[0].run)
+  begun
 }
 
 // For the claims of callers that pass a tick on.
@@ -160,17 +168,16 @@ pub spec fn Cup.after_tick(self) -> Cup {
   after
 }
 
-fn tick_all(edit entries: [Entry; 4]) {
+fn tick_rivals(edit entries: [Entry; 4]) {
+  claim entries[0] == (old entries)[0]
   claim every at in 0..4 { entries[at].follows((old entries)[at]) }
   claim if entries[0].run.is_finished() {
     every entry in entries { entry.run.is_finished() }
-  } else {
-    entries[0].run.most_ticks_left() < (old entries)[0].run.most_ticks_left()
   }
 
-  for edit entry in entries { entry.tick() }
-  if not entries[0].run.is_finished() { return }
-  for edit entry in entries { entry.finish() }
+  for at in 1..4 {
+    if entries[0].run.is_finished() { entries[at].finish() } else { entries[at].tick() }
+  }
 }
 
 pub spec fn Entry.is_same_race(self, before: Entry) -> Bool {

@@ -158,7 +158,10 @@ table time_per_cell(pressure: Pressure) -> Duration {
   :hard  => 60ms
 }
 
-pub fn Run.act(edit self, move: Move) {
+// Returns the stop that this move began, if any.
+pub fn Run.act(edit self, move: Move) -> ignorable Delay? {
+  claim result == @stop_begun_since(old self)
+
   // No key moves a pencil along the lane, or moves the clock.
   claim @column == old @column and @time == old @time
 
@@ -196,18 +199,25 @@ pub fn Run.act(edit self, move: Move) {
       and (move is :roll_back | :roll_forward or @pencil.tip.roll == old @pencil.tip.roll)
   }
 
-  if @is_finished() { return }
+  if @is_finished() { return none }
   match move {
-    :up => if @stop is none and @row > top_row { @step_to(@column, @row - 1) }
-    :down => if @stop is none and @row < bottom_row { @step_to(@column, @row + 1) }
+    :up => if @stop is none and @row > top_row { return @step_to(@column, @row - 1) }
+    :down => if @stop is none and @row < bottom_row { return @step_to(@column, @row + 1) }
     :roll_back => @pencil.roll(-1)
     :roll_forward => @pencil.roll(1)
     :change_pressure => @pressure = if @pressure is :light { :hard } else { :light }
     :sharpen => if @pencil.sharpen() {
       @sharpenings += 1
-      @stop_for(:sharpening)
+      return @stop_for(:sharpening)
     }
   }
+
+  none
+}
+
+pub spec fn Run.stop_begun_since(self, before: Run) -> Delay? {
+  if @snaps > before.snaps { return :snapped }
+  if @sharpenings > before.sharpenings { :sharpening } else { none }
 }
 
 // For the claims of callers that pass a move on.
@@ -217,8 +227,10 @@ pub spec fn Run.after_move(self, move: Move) -> Run {
   after
 }
 
-// Lets `tick_time` pass.
-pub fn Run.tick(edit self) {
+// Lets `tick_time` pass, and returns the stop that began in it, if any.
+pub fn Run.tick(edit self) -> ignorable Delay? {
+  claim result == @stop_begun_since(old self)
+
   // The clock runs until the finish, even while the pencil stands still.
   claim if not (old self).is_finished() {
     @time == old @time + 20ms and @most_ticks_left() < (old self).most_ticks_left()
@@ -231,21 +243,20 @@ pub fn Run.tick(edit self) {
   // Only a snap changes the pressure.
   claim if @snaps == old @snaps { @pressure == old @pressure }
 
-  if @is_finished() { return }
+  if @is_finished() { return none }
   @time += tick_time
   if @stop is some(stop) {
     @stop = if stop.left > tick_time { Stop { ..stop, left: stop.left - tick_time } } else { none }
-    return
+    return none
   }
 
   @time_on_cell += tick_time
-  if @time_on_cell >= time_per_cell(@pressure) {
-    @time_on_cell = 0s
-    @step_to(@column + 1, @row)
-  }
+  if @time_on_cell < time_per_cell(@pressure) { return none }
+  @time_on_cell = 0s
+  @step_to(@column + 1, @row)
 }
 
-fn Run.step_to(edit self, column: Int, row: Int) {
+fn Run.step_to(edit self, column: Int, row: Int) -> Delay? {
   proved require top_row <= row <= bottom_row
     and start_column <= column <= @sheet.lane.finish_column()
 
@@ -257,15 +268,16 @@ fn Run.step_to(edit self, column: Int, row: Int) {
     Span { middle: row, width: nib.width },
     ink,
   )
-  if @pencil.write(@pressure) {
-    @snaps += 1
-    @stop_for(:snapped)
-  }
+  has_snapped = @pencil.write(@pressure)
+  if not has_snapped { return none }
+  @snaps += 1
+  @stop_for(:snapped)
 }
 
 // The pencil starts again lightly, or else a fresh point would snap at once.
-fn Run.stop_for(edit self, delay: Delay) {
+fn Run.stop_for(edit self, delay: Delay) -> Delay {
   still_to_wait = @stop?.left else 0s
   @stop = Stop { delay, left: still_to_wait + delay.time }
   @pressure = :light
+  delay
 }
