@@ -1,12 +1,11 @@
 // Which screen is showing, and how the player gets from one to the next.
+import ./announcer { Announcer, Notice }
 import ./bests { Best, Bests }
 import ./cup { Cup }
 import ./lane { Course }
-import ./run { Delay, Move, tick_time }
+import ./run { Move }
 import ./save { Kept, Save, Stage }
 import ./trace { Trace }
-
-const snap_banner_time = 1s
 
 pub type Phase = title | ready | racing | paused | line_up
 
@@ -18,8 +17,7 @@ pub type App {
   pub readonly ghost: Frozen<Best>? = none,
   pub readonly is_new_best: Bool = false,  // whether this cup has been finished, and is one
   pub readonly choice: Size? = none,       // the chosen row, while the list of bests is showing
-  // While a snap's banner is due or showing, the time on the race's clock for which it has shown.
-  pub readonly snap_shown: Duration? = none,
+  announcer: Announcer = Announcer {},
 }
   claim @is_cup_over() or not @is_new_best
   // The ghost is the best on this cup's seed. A cup that beats it is still compared with it.
@@ -81,7 +79,8 @@ pub fn App.save(self) -> Save {
     :line_up => :line_up
   }
 
-  Save { bests: @bests, kept: Frozen.of(Kept { cup: @cup, stage, snap_shown: @snap_shown }) }
+  kept = Kept { cup: @cup, stage, snap_shown: @announcer.snap_shown }
+  Save { bests: @bests, kept: Frozen.of(kept) }
 }
 
 // The game is saved whenever this changes.
@@ -118,7 +117,7 @@ pub fn App.continue_kept(edit self) {
   if @choice is not none { return }
   kept = @kept.take() else return
   @cup = kept.cup
-  @snap_shown = kept.snap_shown
+  @announcer = Announcer { snap_shown: kept.snap_shown }
   @ghost = @bests.by_seed.get(@cup.seed)
   @phase = match kept.stage {
     :start_line => :ready
@@ -177,17 +176,13 @@ pub fn App.act(edit self, move: Move) {
     else => return
   }
 
-  @note_stop(begun)
+  @announcer.note(begun)
 }
 
-// A new snap makes its banner due, and a new sharpening takes that away.
-fn App.note_stop(edit self, begun: Delay?) {
-  if begun is :snapped { @snap_shown = 0s }
-  if begun is :sharpening { @snap_shown = none }
+pub fn App.notice(self, is_saving: Bool) -> Notice? {
+  @announcer.notice(@cup.player().stop, is_saving)
 }
 
-// A snap's banner is hidden while a save is under way, so that time doesn't count toward its
-// second.
 pub fn App.tick(edit self, is_saving: Bool = false) {
   // Saving makes no difference to the race.
   claim if old @phase is :racing { @cup == (old @cup).after_tick() }
@@ -214,13 +209,10 @@ pub fn App.tick(edit self, is_saving: Bool = false) {
   }
 
   if @phase is not :racing { return }
-  if @snap_shown is some(shown) and not is_saving {
-    @snap_shown = if shown < snap_banner_time { shown + tick_time } else { none }
-  }
-
+  @announcer.tick(is_saving)
   begun = @cup.tick()
-  @note_stop(begun)
-  if @cup.is_race_over() { (@phase, @snap_shown) = (:line_up, none) }
+  @announcer.note(begun)
+  if @cup.is_race_over() { (@phase, @announcer) = (:line_up, Announcer {}) }
   if @cup.is_over() { @is_new_best = @bests.offer(Best.of(@cup)) }
 }
 
@@ -292,7 +284,7 @@ pub fn App.start_over(edit self) {
 
   if not @can_start_over() { return }
   @cup.start_over()
-  @snap_shown = none
+  @announcer = Announcer {}
   @phase = :ready
 }
 

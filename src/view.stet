@@ -5,7 +5,7 @@ import ./app { App }
 import ./best_list
 import ./dashboard
 import ./line_up
-import ./run { Delay, Move }
+import ./run { Move }
 import ./saver { Status }
 import ./title
 import ./track
@@ -152,13 +152,11 @@ fn start_banner(app: App) -> List<Text> {
 }
 
 fn race_banner(app: App, saving: Status) -> List<Text> {
-  // A shorter pencil isn't announced until it's saved, so killing the game can't undo it.
-  if saving.is_busy { return [] }
-  run = app.cup.player()
-  delay = if app.snap_shown is none { run.stop?.delay else return [] } else { Delay.snapped }
-  match delay {
+  notice = app.notice(is_saving: saving.is_busy) else return []
+  match notice {
     :sharpening => ["Sharpening…"]
-    :snapped => if run.pencil.is_stub() { ["SNAP!"] } else { ["SNAP! Press S to sharpen"] }
+    :snap if app.cup.player().pencil.is_stub() => ["SNAP!"]
+    :snap => ["SNAP! Press S to sharpen"]
   }
 }
 
