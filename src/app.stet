@@ -172,7 +172,7 @@ pub fn App.act(edit self, move: Move) {
 
   begun = match @phase {
     :racing => @cup.act(move)
-    :ready if move is not :up | :down => @cup.get_ready(move)
+    :ready if move is not :up | :down => @cup.act_at_start_line(move)
     else => return
   }
 

@@ -64,7 +64,7 @@ pub type Cup {
   claim every method except [start_next_race] { @earlier_traces == old @earlier_traces }
   // Only a sharpening at the start line changes what a start over goes back to.
   claim every method except [start_next_race] { @start_pencils == old @start_pencils }
-  claim every method except [start_next_race, get_ready] {
+  claim every method except [start_next_race, act_at_start_line] {
     @is_sharpened_at_start == old @is_sharpened_at_start
   }
   claim every method { @seed == old @seed }
@@ -129,8 +129,8 @@ pub fn Cup.act(edit self, move: Move) -> ignorable Delay? {
   @entries[0].run.act(move)
 }
 
-// A move at the start line. A sharpening there belongs to the race, and not to one attempt.
-pub fn Cup.get_ready(edit self, move: Move) -> Delay? {
+// Like `act`, but a sharpening belongs to the whole race, so that starting over keeps it.
+pub fn Cup.act_at_start_line(edit self, move: Move) -> Delay? {
   claim @entries[0].run == (old @entries)[0].run.after_move(move)
   claim every at in 1..4 { @entries[at] == (old @entries)[at] }
 
@@ -251,13 +251,16 @@ pub fn Cup.start_over(edit self) {
   claim every at in 0..4 { @entries[at].spec_total() == (old @entries)[at].earlier }
 
   pencils = @start_pencils else panic("this race can't be started over")
-  for at, edit entry in @entries {
-    pencil = if at == 0 { entry.run.pencil.restored(pencils[at]) } else { pencils[at] }
-    entry.run = if at == 0 and @is_sharpened_at_start {
-      Run.sharpened(pencil, entry.run.sheet.lane)
-    } else {
-      Run.new(pencil, entry.run.sheet.lane)
-    }
+  (held, lane) = (@player().pencil, @player().sheet.lane)
+  @entries[0].run = if @is_sharpened_at_start {
+    Run.sharpened(held, lane)
+  } else {
+    Run.new(held.restored(pencils[0]), lane)
+  }
+
+  for at in 1..4 {
+    edit entry = @entries[at]
+    entry.run = Run.new(pencils[at], entry.run.sheet.lane)
   }
 
   @trace = Trace.new(@entries[0].earlier)

@@ -64,10 +64,12 @@ pub fn Pencil.sharpen(edit self) -> Bool {
 
   if @is_stub() or @tip.is_fresh() { return false }
   @shorten(sharpening_length)
-  @tip = Tip {}
-  @strain = 0
+  self = @with_fresh_point()
   true
 }
+
+// What a sharpening leaves, once its length has been taken.
+pub fn Pencil.with_fresh_point(self) -> Pencil { Pencil { length: @length } }
 
 // This pencil as it was earlier, except that no length that has been spent comes back.
 pub fn Pencil.restored(self, earlier: Pencil) -> Pencil { Pencil { ..earlier, length: @length } }

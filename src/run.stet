@@ -115,7 +115,7 @@ pub fn Run.sharpened(pencil: Pencil, take lane: Lane) -> Run {
   claim result.pencil.tip == tip.Tip {} and result.pencil.strain == 0
 
   Run {
-    pencil: pencil.restored(Pencil.new()),
+    pencil: pencil.with_fresh_point(),
     sheet: Sheet.new(lane),
     stop: Stop { delay: :sharpening, left: Delay.sharpening.time },
     sharpenings: 1,
