@@ -7,7 +7,8 @@ import ./run { Move }
 import ./save { Kept, Save, Stage }
 import ./trace { Trace }
 
-pub type Phase = title | ready | racing | paused | line_up
+// Each is one screen. The list of bests holds its chosen row.
+pub type Phase = title | ready | racing | paused | line_up | best_list(Size)
 
 pub type App {
   pub readonly cup: Cup,
@@ -16,7 +17,6 @@ pub type App {
   pub readonly kept: Frozen<Kept>? = none,  // an earlier cup, until it's continued or replaced
   pub readonly ghost: Frozen<Best>? = none,
   pub readonly is_new_best: Bool = false,  // whether this cup has been finished, and is one
-  pub readonly choice: Size? = none,       // the chosen row, while the list of bests is showing
   announcer: Announcer = Announcer {},
 }
   claim @is_cup_over() or not @is_new_best
@@ -27,14 +27,16 @@ pub type App {
   claim every method except [replace_kept] { @kept == old @kept or @cup == (old @kept)?.cup }
   claim if @phase is :title { @is_cup_unstarted() }
   // The list never hides a cup that's under way.
-  claim @choice is none or @phase is :title or @is_cup_over()
+  claim if @phase is :best_list(_) { @is_cup_unstarted() or @is_cup_over() }
   // The pencils are still new wherever C can swap them for a kept cup's, so that lengthens none.
-  claim if @phase is :title or @kept is not none {
-    @cup.entries[0].run.pencil.tip.is_fresh()
-      and every at in 0..4 { @cup.entries[at].run.pencil.length == 170 }
-  }
+  claim if @phase is :title
+      or (@phase is :best_list(_) and not @is_cup_over())
+      or @kept is not none {
+        @cup.entries[0].run.pencil.tip.is_fresh()
+          and every at in 0..4 { @cup.entries[at].run.pencil.length == 170 }
+      }
   // No line-up shows a run that isn't finished.
-  claim if @phase is :line_up { @cup.is_race_over() }
+  claim if @phase is :line_up or @is_cup_over() { @cup.is_race_over() }
   // The player's pencil never gets longer, unless they've left the last line-up for a new cup.
   claim every method {
     ((old self).is_cup_over() and @phase is :ready)
@@ -50,10 +52,12 @@ pub type App {
   claim every method { @bests.keeps(old @bests) }
 
 spec fn App.is_cup_unstarted(self) -> Bool {
-  @phase is :title | :ready and @cup.course is :doodle and @cup.restarts == 0
+  @phase is :title | :ready | :best_list(_) and @cup.course is :doodle and @cup.restarts == 0
 }
 
-spec fn App.is_cup_over(self) -> Bool { @phase is :line_up and @cup.course is :fine_print }
+spec fn App.is_cup_over(self) -> Bool {
+  @phase is :line_up | :best_list(_) and @cup.course is :fine_print
+}
 
 pub fn App.new(seed: Int, saved: Save = Save {}) -> App {
   claim result.save() == saved
@@ -62,9 +66,16 @@ pub fn App.new(seed: Int, saved: Save = Save {}) -> App {
   App { cup: Cup.new(seed), bests: saved.bests, kept: saved.kept, ghost }
 }
 
-// Whether this cup's first race has ever started.
-fn App.has_started(self) -> Bool {
-  not (@phase is :title or (@phase is :ready and @cup.course is :doodle and @cup.restarts == 0))
+// How far this cup has got, or none if its first race has never started.
+fn App.stage(self) -> Stage? {
+  match @phase {
+    :title => none
+    :ready if @cup.course is :doodle and @cup.restarts == 0 => none
+    :ready => :start_line
+    :racing | :paused => :race
+    :line_up => :line_up
+    :best_list(_) => if @cup.is_over() { :line_up } else { none }
+  }
 }
 
 // All that there is to remember, if the player left now.
@@ -72,13 +83,8 @@ pub fn App.save(self) -> Save {
   claim result.bests == @bests
   claim if @is_cup_over() { result.kept is none }
 
-  if not @has_started() or @is_at_last_line_up() { return Save { bests: @bests, kept: @kept } }
-  stage: Stage = match @phase {
-    :title | :ready => :start_line
-    :racing | :paused => :race
-    :line_up => :line_up
-  }
-
+  stage = @stage() else return Save { bests: @bests, kept: @kept }
+  if stage is :line_up and @cup.is_over() { return Save { bests: @bests } }
   kept = Kept { cup: @cup, stage, snap_shown: @announcer.snap_shown }
   Save { bests: @bests, kept: Frozen.of(kept) }
 }
@@ -87,9 +93,9 @@ pub fn App.save(self) -> Save {
 pub data Milestone { course: Course, length: Int, restarts: Size, is_line_up: Bool }
 
 pub fn App.milestone(self) -> Milestone? {
-  if not @has_started() { return none }
+  stage = try @stage()
   length = @cup.player().pencil.length
-  Milestone { course: @cup.course, length, restarts: @cup.restarts, is_line_up: @phase is :line_up }
+  Milestone { course: @cup.course, length, restarts: @cup.restarts, is_line_up: stage is :line_up }
 }
 
 // Whether this is a start line whose race would replace the kept cup.
@@ -108,13 +114,13 @@ pub fn App.replace_kept(edit self) {
 
 // What C does, on the title or at the warning.
 pub fn App.continue_kept(edit self) {
-  claim if old @choice is none and old @kept is some(kept) {
+  claim if old @phase is not :best_list(_) and old @kept is some(kept) {
     @cup == kept.cup
   } else {
     self == old self
   }
 
-  if @choice is not none { return }
+  if @phase is not :title | :ready { return }
   kept = @kept.take() else return
   @cup = kept.cup
   @announcer = Announcer { snap_shown: kept.snap_shown }
@@ -145,7 +151,7 @@ pub proof fn leaving_is_only_a_pause(left: App, seed: Int) {
   claim if App.new(seed, left.save()) returns back { back.after_continuing() == left.after_pause() }
 }
 
-pub fn App.is_at_last_line_up(self) -> Bool { @phase is :line_up and @cup.is_over() }
+fn App.is_at_last_line_up(self) -> Bool { @phase is :line_up and @cup.is_over() }
 
 // How the ghost ran the present race.
 pub fn App.ghost_trace(self) -> read Trace? {
@@ -222,22 +228,17 @@ pub fn App.pause(edit self) {
 
 // What Enter does.
 pub fn App.go_on(edit self) {
-  claim if old @choice is none {
+  claim if old @phase is not :best_list(_) {
     @cup.seed == if (old self).is_cup_over() { old @cup.seed +% 1 } else { old @cup.seed }
   }
 
   // In the list, it starts a cup on the chosen seed.
-  claim if old @choice is some(row) and (old @bests).listed().get(row) is some(best) {
+  claim if old @phase is :best_list(row) and (old @bests).listed().get(row) is some(best) {
     @cup.seed == best.seed and @phase is :ready
   }
 
   // At the kept cup's warning it does nothing, so that a second press can't lose that cup.
   claim if old @phase is :ready and old @kept is not none { self == old self }
-
-  if @choice is some(row) {
-    if @bests.listed().get(row) is some(best) { @start_cup(best.seed) }
-    return
-  }
 
   match @phase {
     :title => @phase = :ready
@@ -249,6 +250,7 @@ pub fn App.go_on(edit self) {
       @cup.start_next_race()
       @phase = :ready
     }
+    :best_list(row) => if @bests.listed().get(row) is some(best) { @start_cup(best.seed) }
   }
 }
 
@@ -292,29 +294,30 @@ pub fn App.start_over(edit self) {
 pub fn App.race_again(edit self) {
   claim @cup.seed == old @cup.seed
 
-  if @is_at_last_line_up() and @choice is none { @start_cup(@cup.seed) }
+  if @is_at_last_line_up() { @start_cup(@cup.seed) }
 }
 
 // What B does.
 pub fn App.toggle_list(edit self) {
-  if @choice is not none {
-    @choice = none
+  if @phase is :best_list(_) {
+    @phase = if @cup.is_over() { :line_up } else { :title }
   } else if @phase is :title or @is_at_last_line_up() {
-    @choice = 0
+    @phase = :best_list(0)
   }
 }
 
 // The choice stops at either end of the list.
 pub fn App.move_choice(edit self, rows: Int) {
-  if @choice is some(row) and 0 <= row + rows < @bests.by_seed.size { @choice = row + rows }
+  if @phase is :best_list(row) and 0 <= row + rows < @bests.by_seed.size {
+    @phase = :best_list(row + rows)
+  }
 }
 
 fn App.start_cup(edit self, seed: Int) {
-  proved require @phase is :title or @is_cup_over()
+  proved require @phase is :best_list(_) or @is_cup_over()
 
   @cup = Cup.new(seed)
   @phase = :ready
   @ghost = @bests.by_seed.get(seed)
   @is_new_best = false
-  @choice = none
 }

@@ -55,13 +55,13 @@ pub fn show(
 }
 
 fn handle_events(edit app: App, is_screen_behind: Bool, saving: Status) {
-  if app.choice is none {
-    for (key, move) in move_keys {
-      if is_pressed(key) { app.act(move) }
+  for (key, move) in move_keys {
+    if not is_pressed(key) { continue }
+    match (app.phase, move) {
+      (:best_list(_), :up) => app.move_choice(-1)
+      (:best_list(_), :down) => app.move_choice(1)
+      else => app.act(move)
     }
-  } else {
-    if is_pressed(:up) { app.move_choice(-1) }
-    if is_pressed(:down) { app.move_choice(1) }
   }
 
   if is_pressed(:char('b')) { app.toggle_list() }
@@ -91,7 +91,6 @@ fn is_pressed(key: Key) -> Bool {
 fn stage(app: App, saving: Status, has_colors: Bool = true) -> Frame {
   var frame = Frame.new((stage_columns, stage_rows))
   match app.phase {
-    _ if app.choice is some(row) => best_list.draw(edit frame, app.bests, row)
     :title => {
       title.draw(edit frame)
       if app.kept is some(kept) { title.draw_offer(edit frame, kept.cup) }
@@ -100,11 +99,12 @@ fn stage(app: App, saving: Status, has_colors: Bool = true) -> Frame {
     :racing => draw_race(edit frame, app, saving, has_colors, race_banner(app, saving))
     :paused => draw_race(edit frame, app, saving, has_colors, pause_banner(app, saving))
     :line_up => draw_line_up(edit frame, app)
+    :best_list(row) => best_list.draw(edit frame, app.bests, row)
   }
 
   if saving.failure is not none {
     alarm = Style { color: :red, bold: true, reverse: true }
-    if app.phase is :title | :line_up {
+    if app.phase is :title | :line_up | :best_list(_) {
       frame.put(39, 0, "Cup & bests not saved", alarm)  // A line-up has room for no more.
     } else {
       frame.put(16, gauges_top, unsaved, alarm)
@@ -175,16 +175,13 @@ fn pause_banner(app: App, saving: Status) -> List<Text> {
 }
 
 fn key_help(app: App) -> Text {
-  if app.choice is not none {
-    if app.bests.by_seed.is_empty() { return "Press B to go back, or Q to quit." }
-    return "↑↓ choose   Enter start a cup on that seed   B back   Q quit"
-  }
-
   match app.phase {
     :title => "Press Enter to go to the start line, B for your best cups, or Q to quit."
     :ready | :racing | :paused =>
       "↑↓ steer   ←→ roll   Space press hard or ease off   S sharpen   P pause   Q quit"
     :line_up if app.cup.next_course() is some(next) => "Press Enter for {next.title}, or Q to quit."
     :line_up => "Press Enter for a new cup, R for the same seed, B for bests, or Q to quit."
+    :best_list(_) if app.bests.by_seed.is_empty() => "Press B to go back, or Q to quit."
+    :best_list(_) => "↑↓ choose   Enter start a cup on that seed   B back   Q quit"
   }
 }
