@@ -98,8 +98,14 @@ pub fn App.milestone(self) -> Milestone? {
   Milestone { course: @cup.course, length, restarts: @cup.restarts, is_line_up: stage is :line_up }
 }
 
-// Whether this is a start line whose race would replace the kept cup.
-fn App.is_at_warning(self) -> Bool { @phase is :ready and @kept is not none }
+// The kept cup, if this is a start line whose race would replace it.
+pub fn App.cup_at_risk(self) -> read Cup? {
+  if @phase is not :ready { return none }
+  kept = try @kept
+  kept.cup
+}
+
+fn App.is_at_warning(self) -> Bool { @cup_at_risk() is not none }
 
 // What Y does.
 pub fn App.replace_kept(edit self) {

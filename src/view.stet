@@ -3,22 +3,16 @@ import extra/term_ui as ui
 import extra/tui { Frame, Key, Style }
 import ./app { App }
 import ./best_list
-import ./dashboard
 import ./line_up
+import ./race_screen
 import ./run { Move }
 import ./saver { Status }
 import ./title
-import ./track
 import ./words
 
 // The game is drawn at this size, in the middle of the terminal.
 const stage_columns = 80
 const stage_rows = 24
-
-const track_top = 2
-const gauges_top = track_top + track.rows
-
-const unsaved = "The cup and bests aren't saved"
 
 const move_keys: List<(Key, Move)> = [
   (:up, :up),
@@ -95,9 +89,7 @@ fn stage(app: App, saving: Status, has_colors: Bool = true) -> Frame {
       title.draw(edit frame)
       if app.kept is some(kept) { title.draw_offer(edit frame, kept.cup) }
     }
-    :ready => draw_race(edit frame, app, saving, has_colors, start_banner(app))
-    :racing => draw_race(edit frame, app, saving, has_colors, race_banner(app, saving))
-    :paused => draw_race(edit frame, app, saving, has_colors, pause_banner(app, saving))
+    :ready | :racing | :paused => race_screen.draw(edit frame, app, saving, has_colors)
     :line_up => draw_line_up(edit frame, app)
     :best_list(row) => best_list.draw(edit frame, app.bests, row)
   }
@@ -107,28 +99,12 @@ fn stage(app: App, saving: Status, has_colors: Bool = true) -> Frame {
     if app.phase is :title | :line_up | :best_list(_) {
       frame.put(39, 0, "Cup & bests not saved", alarm)  // A line-up has room for no more.
     } else {
-      frame.put(16, gauges_top, unsaved, alarm)
+      frame.put(16, race_screen.gauges_top, words.unsaved, alarm)
     }
   }
 
   frame.put(0, stage_rows - 1, key_help(app), Style { dim: true })
   frame
-}
-
-fn draw_race(edit frame: Frame, app: App, saving: Status, has_colors: Bool, banner: [Text]) {
-  cup = app.cup
-  ghost_spot = app.ghost_trace().map(ghost => ghost.spot_at(cup.player().time))
-  dashboard.draw_header(edit frame, cup, ghost_spot)
-  track.draw(edit frame, track_top, cup, ghost_spot, has_colors)
-  dashboard.draw_gauges(edit frame, gauges_top, cup.player(), is_saving: saving.is_busy)
-  if app.ghost_trace() is some(ghost) and cup.trace.gap_difference(ghost) is some(difference) {
-    dashboard.draw_difference(edit frame, gauges_top, difference)
-  }
-
-  for row, text in banner {
-    left = (stage_columns - text.char_count()) / 2 - 1
-    frame.put(left, track_top + row, " {text} ", Style { bold: true, reverse: true })
-  }
 }
 
 fn draw_line_up(edit frame: Frame, app: App) {
@@ -141,37 +117,6 @@ fn draw_line_up(edit frame: Frame, app: App) {
   if app.cup.is_over() {
     frame.put(0, 1, "This was seed {app.cup.seed}.", Style { dim: true })
   }
-}
-
-fn start_banner(app: App) -> List<Text> {
-  kept = app.kept else return ["Press Enter to start"]
-  [
-    "Press Y to start, or C to continue your kept cup",
-    "Starting replaces your kept cup ({words.seed_and_race(kept.cup)})",
-  ]
-}
-
-fn race_banner(app: App, saving: Status) -> List<Text> {
-  notice = app.notice(is_saving: saving.is_busy) else return []
-  match notice {
-    :sharpening => ["Sharpening…"]
-    :snap if app.cup.player().pencil.is_stub() => ["SNAP!"]
-    :snap => ["SNAP! Press S to sharpen"]
-  }
-}
-
-fn pause_banner(app: App, saving: Status) -> List<Text> {
-  var banner: List<Text> = ["Paused. Press Enter to go on"]
-  if app.can_start_over() {
-    banner[0].add(", or R to start this race over")
-    banner.push("If you start over, lost length won't come back")
-  }
-
-  if saving.failure is some(failure) {
-    banner.push("{unsaved}, because {words.why_unsaved(failure)}")
-  }
-
-  banner
 }
 
 fn key_help(app: App) -> Text {

@@ -36,6 +36,8 @@ pub fn race_title(cup: Cup) -> Text {
 
 pub fn seed_and_race(cup: Cup) -> Text { "seed {cup.seed}, race {Int(cup.course) + 1}" }
 
+pub const unsaved = "The cup and bests aren't saved"
+
 pub table why_unsaved(failure: FsError) -> Str {
   :changed or :is_folder or :not_file => "the save has changed"
   :busy                               => "the save is in use by another game"
