@@ -15,6 +15,7 @@ const muted = Style { dim: true }
 const strong = Style { bold: true }
 const good = Style { color: :green, bold: true }
 const bad = Style { color: :red, bold: true }
+pub const alarm = Style { color: :red, bold: true, reverse: true }
 
 // Takes two rows.
 pub fn draw_header(edit frame: Frame, cup: Cup, ghost: Spot? = none) {
@@ -62,6 +63,9 @@ pub fn draw_difference(edit frame: Frame, top: Int, difference: Duration) {
   frame.put(48, top, "Ghost", muted)
   frame.put(57, top, words.difference(difference), style)
 }
+
+// So does this, above the bars.
+pub fn draw_unsaved(edit frame: Frame, top: Int) { frame.put(16, top, words.unsaved, alarm) }
 
 // The lead from its end, with the paper below it. The flats are pale.
 fn tip_paint(worn: Tip, x: Int, y: Int) -> Paint {

@@ -1,11 +1,16 @@
 // The screen after a race: the pencils stand by height, beside their times and drawings.
 import extra/tui { Frame, Style }
 import ./cup { Cup, Driver, Entry }
+import ./dashboard { alarm }
 import ./drawing
 import ./picture
 import ./sprite
 import ./trace { Trace }
 import ./words
+
+// The first row has these two notes, between the longest race title and the longest headline.
+const new_best_left = 29
+const unsaved_left = 39
 
 const top = 2
 
@@ -18,11 +23,20 @@ const millimeters_per_pixel = 5.0
 const results_left = 26
 const drawing_rows = 4
 
-pub fn draw(edit frame: Frame, cup: Cup) {
+pub fn draw(edit frame: Frame, cup: Cup, ghost: read Trace?, is_new_best: Bool) {
   standings = cup.standings()
   frame.put(0, 0, words.race_title(cup), Style { bold: true })
+  if is_new_best {
+    frame.put(new_best_left, 0, "New best", Style { color: :green, bold: true })
+  }
+
   news = headline(cup, standings[0].driver)
   frame.put(frame.columns - news.size, 0, news, Style { bold: true })
+
+  if ghost is some(best) { draw_differences(edit frame, cup.trace, best) }
+  if cup.is_over() {
+    frame.put(0, 1, "This was seed {cup.seed}.", Style { dim: true })
+  }
 
   for place, entry in cup.line_up() {
     draw_pencil(edit frame, place * slot_columns, entry)
@@ -36,7 +50,12 @@ pub fn draw(edit frame: Frame, cup: Cup) {
   }
 }
 
-pub fn draw_differences(edit frame: Frame, own: Trace, ghost: Trace) {
+// There's no room for the whole sentence that a race shows.
+pub fn draw_unsaved(edit frame: Frame) {
+  frame.put(unsaved_left, 0, "Cup & bests not saved", alarm)
+}
+
+fn draw_differences(edit frame: Frame, own: Trace, ghost: Trace) {
   race = words.difference(own.score() - ghost.score())
   text = "Ghost: race {race}, cup {words.difference(own.total() - ghost.total())}"
   frame.put(frame.columns - text.size, 1, text, Style {})

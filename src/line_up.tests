@@ -9,7 +9,7 @@ fn each_line_up(seed: Int, style: Rival?, look: fn(Cup, Screenshot)) {
   loop {
     cup.race(style)
     var frame = Frame.new((80, 24))
-    draw(edit frame, cup)
+    draw(edit frame, cup, ghost: none, is_new_best: false)
     look(cup, Screenshot(frame))
     if cup.next_course() is none { return }
     cup.start_next_race()

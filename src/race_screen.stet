@@ -7,7 +7,7 @@ import ./saver { Status }
 import ./track
 
 const track_top = 2
-pub const gauges_top = track_top + track.rows
+const gauges_top = track_top + track.rows
 
 pub fn draw(edit frame: Frame, app: App, saving: Status, has_colors: Bool) {
   cup = app.cup
@@ -19,5 +19,6 @@ pub fn draw(edit frame: Frame, app: App, saving: Status, has_colors: Bool) {
     dashboard.draw_difference(edit frame, gauges_top, difference)
   }
 
+  if saving.failure is not none { dashboard.draw_unsaved(edit frame, gauges_top) }
   banner.draw(edit frame, track_top, app, saving)
 }

@@ -8,7 +8,6 @@ import ./race_screen
 import ./run { Move }
 import ./saver { Status }
 import ./title
-import ./words
 
 // The game is drawn at this size, in the middle of the terminal.
 const stage_columns = 80
@@ -90,33 +89,17 @@ fn stage(app: App, saving: Status, has_colors: Bool = true) -> Frame {
       if app.kept is some(kept) { title.draw_offer(edit frame, kept.cup) }
     }
     :ready | :racing | :paused => race_screen.draw(edit frame, app, saving, has_colors)
-    :line_up => draw_line_up(edit frame, app)
+    :line_up => line_up.draw(edit frame, app.cup, app.ghost_trace(), app.is_new_best)
     :best_list(row) => best_list.draw(edit frame, app.bests, row)
   }
 
-  if saving.failure is not none {
-    alarm = Style { color: :red, bold: true, reverse: true }
-    if app.phase is :title | :line_up | :best_list(_) {
-      frame.put(39, 0, "Cup & bests not saved", alarm)  // A line-up has room for no more.
-    } else {
-      frame.put(16, race_screen.gauges_top, words.unsaved, alarm)
-    }
+  // A race says so among its gauges. The other screens all use the line-up's place for it.
+  if saving.failure is not none and app.phase is not :ready | :racing | :paused {
+    line_up.draw_unsaved(edit frame)
   }
 
   frame.put(0, stage_rows - 1, key_help(app), Style { dim: true })
   frame
-}
-
-fn draw_line_up(edit frame: Frame, app: App) {
-  line_up.draw(edit frame, app.cup)
-  if app.ghost_trace() is some(ghost) { line_up.draw_differences(edit frame, app.cup.trace, ghost) }
-  if app.is_new_best {
-    frame.put(29, 0, "New best", Style { color: :green, bold: true })
-  }
-
-  if app.cup.is_over() {
-    frame.put(0, 1, "This was seed {app.cup.seed}.", Style { dim: true })
-  }
 }
 
 fn key_help(app: App) -> Text {
