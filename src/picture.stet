@@ -30,25 +30,25 @@ pub table Paint | color: Color   | fill: Str {
   fault         | :numbered(196) | "X"
 }
 
-// Draws a picture of `columns` by `rows` cells. `paint_at` is given a pixel's x and y. With no
-// colors, half a fault would look like any other half block, so it fills its cell.
+// Draws a picture of `columns` by `rows` cells. `paint_at` is given a pixel's x and y.
 pub fn draw(
   edit frame: Frame,
   corner: (Int, Int),
   columns: Int,
   rows: Int,
-  has_colors: Bool = true,
   paint_at: fn(Int, Int) -> Paint,
 ) {
   (left, top) = corner
   for row in 0..rows {
     for x in 0..columns {
-      (upper, lower) = (paint_at(x, 2 * row), paint_at(x, 2 * row + 1))
-      is_all_fault = not has_colors and (upper is :fault or lower is :fault)
-      (glyph, style) = if is_all_fault { cell_for(:fault, :fault) } else { cell_for(upper, lower) }
-      frame.put(left + x, top + row, glyph, style)
+      draw_cell(edit frame, left + x, top + row, paint_at(x, 2 * row), paint_at(x, 2 * row + 1))
     }
   }
+}
+
+pub fn draw_cell(edit frame: Frame, column: Int, row: Int, upper: Paint, lower: Paint) {
+  (glyph, style) = cell_for(upper, lower)
+  frame.put(column, row, glyph, style)
 }
 
 fn cell_for(upper: Paint, lower: Paint) -> (Str, Style) {

@@ -17,12 +17,25 @@ const guide_length = 30
 
 const millimeters_per_pixel = 7.0
 
-pub fn draw(edit frame: Frame, top: Int, cup: Cup, ghost: Spot? = none, has_colors: Bool = true) {
+pub fn draw(edit frame: Frame, top: Int, cup: Cup, ghost: Spot?, has_colors: Bool) {
+  for row in 0..rows {
+    for x in 0..frame.columns {
+      var upper = paint_at(cup, ghost, x, 2 * row), lower = paint_at(cup, ghost, x, 2 * row + 1)
+
+      // With no colors, half a fault would look like any other half block, so it fills its cell.
+      if not has_colors and (upper is :fault or lower is :fault) {
+        (upper, lower) = (:fault, :fault)
+      }
+
+      picture.draw_cell(edit frame, x, top + row, upper, lower)
+    }
+  }
+}
+
+fn paint_at(cup: Cup, ghost: Spot?, x: Int, y: Int) -> Paint {
   run = cup.player()
-  picture.draw(edit frame, (0, top), frame.columns, rows, has_colors, (x, y) => {
-    column = run.column - tip_x + x
-    pencil_paint(run, column, y) else paper_paint(cup, ghost, column, Row(y))
-  })
+  column = run.column - tip_x + x
+  pencil_paint(run, column, y) else paper_paint(cup, ghost, column, Row(y))
 }
 
 // The pencil leans back from its tip, so that it hides neither the line nor the lane ahead.

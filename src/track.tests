@@ -3,11 +3,13 @@ import ./run { Move }
 import ./screenshot { Screenshot }
 import ./sheet
 
-fn shot_of(cup: Cup) -> Screenshot {
+fn frame_of(cup: Cup, ghost: Spot? = none) -> Frame {
   var frame = Frame.new((80, rows))
-  draw(edit frame, 0, cup)
-  Screenshot(frame)
+  draw(edit frame, 0, cup, ghost, has_colors: true)
+  frame
 }
+
+fn shot_of(cup: Cup, ghost: Spot? = none) -> Screenshot { Screenshot(frame_of(cup, ghost)) }
 
 // The cell under each pixel, but for those that the player's pencil hides. The tip is at x = 22.
 fn cells_in_view(run: Run) -> List<(Int, Row, sheet.Cell)> {
@@ -58,11 +60,10 @@ test "a stroke over the edge is red from the first cell outside the lane" {
 }
 
 test "with only 16 colors, nothing but the faults is red" {
-  var cup = Cup.new(1), frame = Frame.new((80, rows))
+  var cup = Cup.new(1)
   for _ in 0..9 { cup.act(:down) }
   cup.race_to(6)
-  draw(edit frame, 0, cup)
-  shot = Screenshot.in_palette(frame, :ansi16)
+  shot = Screenshot.in_palette(frame_of(cup), :ansi16)
   expect shot.find([shot.pixel(22, 23)]) == [(20, 22), (20, 23), (21, 23), (22, 23)]
 }
 
@@ -129,21 +130,25 @@ test "the pencil hides nothing ahead of its tip, and is drawn shorter as it's us
 }
 
 test "the ghost is a cross that shows over the player's line, but hides no fault" {
-  var cup = Cup.new(1), frame = Frame.new((80, rows))
+  var cup = Cup.new(1)
   for _ in 0..7 { cup.act(:down) }
   cup.race_to(14)
   cup.act(:down)
   cup.race_to(15)
-  draw(edit frame, 0, cup, Spot { column: 14, row: 21 })
-  expect Screenshot(frame).find([Paint.fault.color]) == [(21, 22), (22, 22)]
-
-  draw(edit frame, 0, cup, Spot { column: 8, row: 21 })
-  expect Screenshot(frame).find([Paint.ghost.color])
+  expect shot_of(cup, Spot { column: 14, row: 21 }).find([Paint.fault.color])
+    == [(21, 22), (22, 22)]
+  expect shot_of(cup, Spot { column: 8, row: 21 }).find([Paint.ghost.color])
     == [(15, 20), (14, 21), (15, 21), (16, 21), (15, 22)]
 }
 
 test "with no colors, the ghost's speck has a G in it" {
   var frame = Frame.new((80, rows))
-  draw(edit frame, 0, Cup.new(1), Spot { column: 30, row: each(14, 15) })
+  draw(
+    edit frame,
+    0,
+    Cup.new(1),
+    Spot { column: 30, row: each(14, 15) },
+    has_colors: each(false, true),
+  )
   expect frame.text().count("G") == 1
 }

@@ -23,12 +23,7 @@ const move_keys: List<(Key, Move)> = [
 ]
 
 // This runs again after every key or timer, so change the state only inside a handler.
-pub fn show(
-  edit app: App,
-  is_screen_behind: Bool,
-  saving: Status = Status {},
-  has_colors: Bool = true,
-) {
+pub fn show(edit app: App, is_screen_behind: Bool, saving: Status, has_colors: Bool) {
   if is_pressed(:char('q')) { ui.quit() }
   ui.with_size((columns, rows) => {
     if columns < stage_columns or rows < stage_rows {
@@ -81,7 +76,7 @@ fn is_pressed(key: Key) -> Bool {
     or (key is :char(letter) and letter is 'a'..='z' and ui.is_pressed(:char(letter.upper_ascii())))
 }
 
-fn stage(app: App, saving: Status, has_colors: Bool = true) -> Frame {
+fn stage(app: App, saving: Status, has_colors: Bool) -> Frame {
   var frame = Frame.new((stage_columns, stage_rows))
   match app.phase {
     :title => {

@@ -93,7 +93,7 @@ pub fn Game.false_start(edit self) {
 
 pub fn Game.frame(edit self) -> Frame {
   @session.render((edit provider) => with ui.View = edit provider {
-    view.show(edit @app, is_screen_behind: false, saving: @saving)
+    view.show(edit @app, is_screen_behind: false, saving: @saving, has_colors: true)
   })
 }
 
