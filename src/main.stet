@@ -10,6 +10,7 @@ import terminal
 import extra/term_ui as ui
 import ./app { App }
 import ./output { Output }
+import ./save
 import ./save_file { SaveFile }
 import ./saver { Saves }
 import ./view
@@ -93,7 +94,8 @@ pub fn main() -> u8 {
     else return io.report(1, "stub: HOME isn't set, so say where to save with --save PATH")
   var file = save_file.open(path) catch e {
     return match e {
-      save_file.Refusal(refusal) => io.report(1, "stub: {path} {refusal.message}")
+      save.Unusable(unusable) => io.report(1, "stub: {path} {unusable.message}")
+      save_file.InUse(_) => io.report(1, "stub: {path} is in use by another game")
       io.Error(failure) => io.report(1, "stub: the save can't be read: {failure}")
     }
   }

@@ -6,7 +6,6 @@ import unix { FakeTerminal }
 import extra/tui
 import ./picture { Paint }
 import ./run { Move }
-import ./save
 import ./screenshot { Screenshot, clocks_shown }
 
 with Env = FakeEnv { vars: Map.of_pairs([("HOME", "/home/ada")]) },

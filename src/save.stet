@@ -18,7 +18,10 @@ Save is Bytes { is_saved = true }
 const label = "Down to the Stub\n"
 pub const header_size = label.size + 4
 
-pub type Unusable = damaged | foreign
+pub table Unusable | message: LogLine {
+  damaged          | "is damaged"
+  foreign          | "isn't this game's save"
+}
 
 pub fn encode(saved: Save) -> List<u8> {
   claim decode(result) returns back and back == saved

@@ -2,13 +2,10 @@
 import file_details
 import io
 import system { Disk }
-import ./save { Save }
+import ./save { Save, Unusable }
 
-pub table Refusal | message: LogLine {
-  damaged         | "is damaged"
-  foreign         | "isn't this game's save"
-  in_use          | "is in use by another game"
-}
+// Another game has the save open.
+pub data InUse {}
 
 pub type SaveFile {
   pub readonly path: Path,
@@ -24,7 +21,7 @@ pub type SaveFile {
 pub fn open(path: Path) -> SaveFile {
   // It's read before the lock too, so that no lock file is left beside someone else's file.
   _ = read_save(path)
-  lock = try_lock(path) catch io.Error(_) { fail Refusal.in_use }
+  lock = try_lock(path) catch io.Error(_) { fail InUse {} }
   var file = SaveFile { path, saved: Save {}, real_path: real_path_of(path), lock, headers: [] }
   if read_save(path) is some((saved, header)) { (file.saved, file.headers) = (saved, [header]) }
   file
@@ -33,13 +30,9 @@ pub fn open(path: Path) -> SaveFile {
 // Returns the save and its header, or none if there's no file yet.
 fn read_save(path: Path) -> (Save, List<u8>)? {
   stat = try io.stat(path)
-  if stat.kind is not :file { fail Refusal.foreign }
+  if stat.kind is not :file { fail Unusable.foreign }
   contents = io.read(path)
-  saved = save.decode(contents) catch e {
-    fail if e is :damaged { Refusal.damaged } else { Refusal.foreign }
-  }
-
-  (saved, header_of(contents))
+  (save.decode(contents), header_of(contents))
 }
 
 fn header_of(contents: [u8]) -> List<u8> { copy contents.first_items(save.header_size) }

@@ -30,21 +30,21 @@ test "a damaged save or another program's file is refused, and nothing is touche
   io.save("half", whole[..whole.size / 2])
   io.save("hello", "hello")
   before = Fs.files
-  expect open("half") fails Refusal.damaged
-  expect open("hello") fails Refusal.foreign
+  expect open("half") fails Unusable.damaged
+  expect open("hello") fails Unusable.foreign
   expect Fs.files == before
 }
 
 test "a folder isn't a save" {
   io.make_folders("save")
-  expect open("save") fails Refusal.foreign
+  expect open("save") fails Unusable.foreign
 }
 
 test "a save is in use, by any name, until its game ends" {
   file_details.make_symlink("save", "link")
   var first = open(each<Path>("save", "link"))
   if each(false, true) { first.write(with_bests(1)) }
-  expect open(each<Path>("save", "./save", "link")) fails Refusal.in_use
+  expect open(each<Path>("save", "./save", "link")) fails InUse {}
   write_bests("other", 3)
 
   saved = first.saved
@@ -139,7 +139,7 @@ test "whatever befalls its folder, a save is written and locked unless it's now 
           is_replaced = true
         }
         :open_other_game => {
-          other = open("home/stub/save") catch Refusal(_) { continue }
+          other = open("home/stub/save") catch InUse(_) { continue }
           is_taken = true
         }
         :close_other_game => {
@@ -157,7 +157,7 @@ test "whatever befalls its folder, a save is written and locked unless it's now 
       expect Fs.files.get("home/stub/save") == before
     } else {
       expect file.failure is none and on_disk("home/stub/save") == with_bests(count)
-      expect open("home/stub/save") fails Refusal.in_use
+      expect open("home/stub/save") fails InUse {}
     }
   }
 }
@@ -169,6 +169,6 @@ test "a save with nothing new still comes back, even if a link leads to its remo
   io.remove_tree("stub")
   file.write(with_bests(2))
   expect on_disk("stub/save") == with_bests(2)
-  expect open("stub/save") fails Refusal.in_use
+  expect open("stub/save") fails InUse {}
   expect file.failure is none
 }
